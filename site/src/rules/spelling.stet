@@ -1,0 +1,37 @@
+// Turns what a person writes into the letters that a grid can hold.
+import unicode
+
+// What one cell of the grid shows. It's text because a letter may carry marks, as in É or कि.
+pub type Letter = Text
+pub type Word = List<Letter>
+pub type Phrase = List<Word>
+
+// Apostrophes are dropped, as in OCLOCK. Anything else that isn't a letter ends a word.
+pub fn phrase_of(text: Str) -> Phrase {
+  var phrase = List<Word>(), word = List<Letter>()
+  capitals = unicode.nfc(unicode.upper(text))
+  for sign in unicode.graphemes(capitals) {
+    if sign is "'" | "’" | "ʼ" { continue }
+    if is_letter(sign) {
+      word.push(sign)
+    } else if not word.is_empty() {
+      phrase.push(replace(edit word, []))
+    }
+  }
+
+  if not word.is_empty() { phrase.push(word) }
+  phrase
+}
+
+// A name is hidden in one piece, so Mary Jo is MARYJO.
+pub fn letters_of(text: Str) -> Word { phrase_of(text).flat_map(word => word) }
+
+pub fn text_of(phrase: [Word]) -> Text { phrase.map(word => word.join("")).join(" ") }
+
+fn is_letter(sign: Str) -> Bool {
+  for first in sign.chars {
+    return unicode.is_letter(first) or unicode.is_digit(first) or first == '&'
+  }
+
+  false
+}

@@ -1,0 +1,14 @@
+fn spelled(text: Str) -> Text { text_of(phrase_of(text)) }
+
+expect spelled("it's four o’clock") == "ITS FOUR OCLOCK"
+expect spelled("  twenty-five,  past!") == "TWENTY FIVE PAST"
+expect spelled("fish & chips at 6") == "FISH & CHIPS AT 6"
+expect phrase_of(" ?! ' 🍰").is_empty()
+expect letters_of("Mary Jo") == ["M", "A", "R", "Y", "J", "O"]
+
+test "a letter and its accent take one cell, however they were typed" {
+  expect letters_of("Zoe\u{308}") == ["Z", "O", "Ë"]
+  expect letters_of("Zoë") == ["Z", "O", "Ë"]
+}
+
+test "no word is empty" (text: Text) { expect phrase_of(text).all(word => not word.is_empty()) }
