@@ -1,0 +1,61 @@
+// The brief's rules, in terms of what someone sees: which letters are in the cells, and which cells
+// are lit. Each is proved for every Face and every minute.
+import ./face { Face }
+
+pub proof fn the_lit_words_spell_the_phrase(face: Face, minute: Int) {
+  require 0 <= minute < face.day.size
+
+  spec phrase = face.day[minute]
+  spec runs = face.lit[minute]
+  claim runs.size == phrase.size > 0
+  claim every word in 0..phrase.size {
+    runs[word].size == phrase[word].size and every at in 0..phrase[word].size {
+      face.grid.letter_at(runs[word].row, runs[word].column + at) == some(phrase[word][at])
+    }
+  }
+}
+
+pub proof fn just_those_words_are_lit(face: Face, minute: Int, row: Int, column: Int) {
+  require 0 <= minute < face.day.size
+  claim face.is_lit(minute, row, column) == any run in face.lit[minute] {
+    row == run.row and run.column <= column < run.column + run.size
+  }
+}
+
+pub proof fn they_read_in_order(face: Face, minute: Int, first: Int, second: Int) {
+  require 0 <= minute < face.day.size and 0 <= first < second < face.lit[minute].size
+
+  spec earlier = face.lit[minute][first]
+  spec later = face.lit[minute][second]
+  claim earlier.row <= later.row
+  claim if earlier.row == later.row { earlier.column + earlier.size < later.column }
+}
+
+pub proof fn no_two_share_a_letter(face: Face, minute: Int, row: Int, column: Int) {
+  require 0 <= minute < face.day.size
+
+  spec runs = face.lit[minute]
+  claim every second in 0..runs.size {
+    every first in 0..second {
+      not (runs[first].covers(row, column) and runs[second].covers(row, column))
+    }
+  }
+}
+
+pub proof fn a_dark_letter_parts_them(face: Face, minute: Int, second: Int) {
+  require 0 <= minute < face.day.size and 1 <= second < face.lit[minute].size
+
+  spec left = face.lit[minute][second - 1]
+  spec right = face.lit[minute][second]
+  claim if left.row == right.row {
+    any column in left.column + left.size..Int(right.column) {
+      face.grid.letter_at(left.row, column) is not none
+        and not face.is_lit(minute, left.row, column)
+    }
+  }
+}
+
+pub proof fn a_name_stays_dark(face: Face, minute: Int, row: Int, column: Int) {
+  require 0 <= minute < face.day.size
+  claim not (face.is_in_name(row, column) and face.is_lit(minute, row, column))
+}
