@@ -5,6 +5,7 @@ import ./spelling { Phrase, Word }
 
 const most_attempts = 40
 const words_to_try = 30_000
+const retries_per_phrase = 6
 
 pub data Order {
   words: List<Word> = [],
@@ -18,72 +19,104 @@ pub fn Order.letter_count(self) -> Int { @words.sum(word => word.size) }
 pub fn order(phrases: [Phrase], edit rng: Rng) -> Order {
   attempts = min(most_attempts, words_to_try / max(1, phrases.sum(phrase => phrase.size)))
   var turns = List.filled_by(phrases.size, at => at)
-  var best = order_in_turn(phrases, turns)
-  for _ in 1..attempts {
+  var best = order_in_turn(phrases, turns, edit rng)
+  for attempt in 1..attempts {
     rng.shuffle(edit turns)
-    other = order_in_turn(phrases, turns)
+
+    // Long phrases show the most about the order, so half of the time they go first.
+    if attempt % 2 == 1 { turns.sort_by(at => -phrases[at].size) }
+    other = order_in_turn(phrases, turns, edit rng)
     if other.letter_count() < best.letter_count() { best = other }
   }
 
   best
 }
 
-fn order_in_turn(phrases: [Phrase], turns: [Int]) -> Order {
+fn order_in_turn(phrases: [Phrase], turns: [Int], edit rng: Rng) -> Order {
   var graph = Graph {}
   var chosen = List.filled(phrases.size, List<Int>())
-  for at in turns { chosen[at] = graph.add_phrase(phrases[at]) }
+  for at in turns { chosen[at] = graph.add_phrase(phrases[at], edit rng) }
 
   Order { words: graph.words, phrases: chosen }
 }
 
-// The words so far, and for each, those that have to come after it. It never has a cycle.
-type Graph { words: List<Word> = [], followers: List<List<Int>> = [] }
-
-// Long words choose first, since they cost the most to repeat.
-fn Graph.add_phrase(edit self, phrase: Phrase) -> List<Int> {
-  var chosen = List<Int?>.filled(phrase.size, none)
-  for at in List.filled_by(phrase.size, at => at).sorted_by(at => -phrase[at].size) {
-    before = chosen[..at].filter_map(word => word).last()
-    after = chosen[at..].filter_map(word => word).first()
-    word = @reusable(phrase[at], before, after) else @add_word(phrase[at])
-    if before is some(earlier) { @link(earlier, word) }
-    if after is some(later) { @link(word, later) }
-    chosen[at] = word
-  }
-
-  chosen.filter_map(word => word)
+// The words so far, and for each, those just before and after it in some phrase. It never has a
+// cycle.
+type Graph {
+  words: List<Word> = [],
+  leaders: List<List<Int>> = [],
+  followers: List<List<Int>> = [],
 }
 
-fn Graph.reusable(self, wanted: Word, before: Int?, after: Int?) -> Int? {
-  for at, word in @words {
-    if word != wanted { continue }
-    if before is some(earlier) and @leads(at, earlier) { continue }
-    if after is some(later) and @leads(later, at) { continue }
-    return at
+fn Graph.add_phrase(edit self, phrase: Phrase, edit rng: Rng) -> List<Int> {
+  var chain = List<Int>()
+  for at, reused in @best_reuse(phrase, edit rng) {
+    word = reused else @add_word(phrase[at])
+    if chain.last() is some(earlier) { @link(earlier, word) }
+    chain.push(word)
   }
 
-  none
+  chain
+}
+
+// Long words choose first, since they cost the most to repeat. If that leaves any to add, it may be
+// that one took the wrong copy, so a few other orders are tried.
+fn Graph.best_reuse(self, phrase: Phrase, edit rng: Rng) -> List<Int?> {
+  var turns = List.filled_by(phrase.size, at => at).sorted_by(at => -phrase[at].size)
+  var best = @reuse_in_turn(phrase, turns)
+  for _ in 0..retries_per_phrase {
+    if letters_to_add(phrase, best) == 0 { break }
+    rng.shuffle(edit turns)
+    other = @reuse_in_turn(phrase, turns)
+    if letters_to_add(phrase, other) < letters_to_add(phrase, best) { best = other }
+  }
+
+  best
+}
+
+fn letters_to_add(phrase: Phrase, reused: [Int?]) -> Int {
+  List.filled_by(phrase.size, at => if reused[at] is none { phrase[at].size } else { 0 }).sum()
+}
+
+// For each word of the phrase, a copy that it can use without making a cycle, if there is one.
+fn Graph.reuse_in_turn(self, phrase: Phrase, turns: [Int]) -> List<Int?> {
+  var reused = List<Int?>.filled(phrase.size, none)
+
+  // How many places at the start of the phrase, and at its end, each copy is now barred from.
+  var from_start = List.filled(@words.size, 0), from_end = List.filled(@words.size, 0)
+  for at in turns {
+    for word, letters in @words {
+      if at < from_start[word] or at >= phrase.size - from_end[word] { continue }
+      if letters != phrase[at] { continue }
+      reused[at] = word
+      spread(edit from_start, at + 1, word, @followers)
+      spread(edit from_end, phrase.size - at, word, @leaders)
+      break
+    }
+  }
+
+  reused
+}
+
+// Raises the bar to `height` for a word, and for every word that its links lead to.
+fn spread(edit bars: List<Int>, height: Int, first: Int, links: [List<Int>]) {
+  var waiting: List<Int> = [first]
+  while waiting.pop() is some(word) {
+    if bars[word] >= height { continue }
+    bars[word] = height
+    waiting.extend(links[word])
+  }
 }
 
 fn Graph.add_word(edit self, take word: Word) -> Int {
   @words.push(word)
+  @leaders.push([])
   @followers.push([])
   @words.size - 1
 }
 
 fn Graph.link(edit self, earlier: Int, later: Int) {
-  if not @followers[earlier].has(later) { @followers[earlier].push(later) }
-}
-
-// Whether `to` is `from`, or already has to come after it.
-fn Graph.leads(self, from: Int, to: Int) -> Bool {
-  var is_seen = List.filled(@words.size, false)
-  var waiting: List<Int> = [from]
-  while waiting.pop() is some(word) {
-    if word == to { return true }
-    if not is_seen[word] { waiting.extend(@followers[word]) }
-    is_seen[word] = true
-  }
-
-  false
+  if @followers[earlier].has(later) { return }
+  @followers[earlier].push(later)
+  @leaders[later].push(earlier)
 }

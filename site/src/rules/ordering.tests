@@ -1,3 +1,5 @@
+import ./examples { Example }
+
 fn words_for(sayings: [Str]) -> Text {
   var rng = random.new(1)
   spelling.text_of(
@@ -13,11 +15,19 @@ test "where two phrases disagree, it's the shorter word that's repeated" {
   expect words_for(["bb ccc", "ccc a", "a bb"]) == "A A BB CCC"
 }
 
+test "the usual English clock repeats only FIVE and TEN" {
+  var rng = random.new(each(0..20))
+  words = order(Set.of(Example.station.wording().day()).keys(), edit rng).words
+  repeated = words.filter(word => words.count(other => other == word) > 1)
+  expect spelling.text_of(repeated.sorted()) == "FIVE FIVE TEN TEN"
+}
+
 type Token = a | b | c | d
 
 test "the words can always be lined up to suit every phrase" (sayings: List<List<Token>>) {
   phrases = sayings.map(tokens => tokens.map(token => spelling.letters_of(token.name)))
-  found = order_in_turn(phrases, List.filled_by(phrases.size, at => at))
+  var rng = random.new(1)
+  found = order_in_turn(phrases, List.filled_by(phrases.size, at => at), edit rng)
   expect found.phrases.map(phrase => phrase.map(at => found.words[at])) == phrases
 
   // Take away any word that nothing has to come before, until there are none left.

@@ -1,0 +1,127 @@
+// Grows a clock from a household's words. The same recipe always grows the same clock.
+import json { Json }
+import random { Rng }
+import ./board { Board }
+import ./face { Face, Grid, Layout, Run }
+import ./ordering { Order }
+import ./packing { Piece, Plan }
+import ./shapes { Plate, Shape }
+import ./spelling { Letter, Phrase, Word }
+import ./wording { Name, Wording }
+
+pub const most_names = 12
+pub const most_columns = 40
+const fewest_columns = 3
+
+// How long the search keeps at one size. Each try costs the number of pieces times that of cells.
+const effort = 60_000_000
+const most_tries_per_piece = 300
+
+pub data Recipe { wording: Wording, shape: Shape, names: List<Name>, seed: u32 }
+  where names.size <= most_names
+
+pub Recipe is Json
+
+pub data Grown { face: Face, plate: Plate }
+
+// A plate, and the places on it of the words and then the names.
+data Fit { plate: Plate, runs: List<Run> }
+
+// Returns none if no way was found to fit the words on the largest plate.
+pub fn grow(recipe: Recipe) -> Grown? {
+  claim if result is some(grown) {
+    grown.face.day == recipe.wording.day()
+      and grown.face.names == recipe.names.map(name => spelling.letters_of(name))
+  }
+
+  day = recipe.wording.day()
+  names = recipe.names.map(name => spelling.letters_of(name))
+  (layout, plate) = try propose(day, names, recipe.shape, recipe.seed)
+  face = Face.of(layout, day, names) else panic("the search proposed a face that breaks the rules")
+  Grown { face, plate }
+}
+
+fn propose(day: [Phrase], names: [Word], shape: Shape, seed: u32) -> (Layout, Plate)? {
+  var rng = random.new(seed)
+  var phrases = Map<Phrase, Int>()
+  numbers = day.map(phrase => number_for(phrase, edit phrases))
+  order = ordering.order(phrases.keys(), edit rng)
+  Fit { plate, runs } = try smallest_fit(pieces_of(order, names), shape, edit rng)
+  layout = Layout {
+    grid: write_out(order.words + names, runs, plate, edit rng),
+    lit: numbers.map(number => order.phrases[number].map(word => runs[word])),
+    hidden: runs[order.words.size..],
+  }
+
+  (layout, plate)
+}
+
+// Numbers things from zero, in the order that they're first seen.
+fn number_for<T: Key + Copy + Owned>(thing: T, edit numbers: Map<T, Int>) -> Int {
+  next = numbers.size
+  numbers.get_or_insert(thing, next)
+}
+
+fn pieces_of(order: Order, names: [Word]) -> List<Piece> {
+  var alphabet = Map<Letter, Int>()
+  var pieces = List<Piece>()
+  for at, word in order.words + names {
+    codes = word.map(letter => 1 + number_for(letter, edit alphabet))
+    pieces.push(Piece { codes, is_name: at >= order.words.size })
+  }
+
+  for phrase in order.phrases {
+    for at in 1..phrase.size {
+      edit follows = pieces[phrase[at]].follows
+      if not follows.has(phrase[at - 1]) { follows.push(phrase[at - 1]) }
+    }
+  }
+
+  pieces
+}
+
+// Widens the plate until a short search fits everything, and then narrows it for as long as a full
+// search still can.
+fn smallest_fit(pieces: [Piece], shape: Shape, edit rng: Rng) -> Fit? {
+  var plan = Plan(pieces, edit rng)
+  var best: Fit? = none
+  for columns in fewest_columns..=most_columns {
+    best = fit_on(shape.plate(columns), pieces, effort / 100, edit plan, edit rng)
+    if best is not none { break }
+  }
+
+  for columns in reverse fewest_columns..(best?.plate.columns else most_columns + 1) {
+    best = fit_on(shape.plate(columns), pieces, effort, edit plan, edit rng) else break
+  }
+
+  best
+}
+
+fn fit_on(take plate: Plate, pieces: [Piece], work: Int, edit plan: Plan, edit rng: Rng) -> Fit? {
+  if pieces.any(piece => piece.codes.size > max(plate.columns, plate.rows)) { return none }
+  board = Board(plate)
+  tries = min(work / (pieces.size * board.size()), most_tries_per_piece * pieces.size)
+  runs = try plan.fit(pieces, board, tries, edit rng)
+  Fit { plate, runs }
+}
+
+// Spare cells borrow their letters from the words, so that they blend in whatever the alphabet.
+// They leave out the vowels, so that they don't spell something rude by chance.
+fn write_out(words: [Word], runs: [Run], plate: Plate, edit rng: Rng) -> Grid {
+  spares = words.flat_map(word => word.filter(letter => not "AEIOUY&".contains(letter)))
+  var rows = List.filled(plate.rows, List<Letter?>.filled(plate.columns, none))
+  for row in 0..plate.rows {
+    for column in 0..plate.columns {
+      if plate.has_cell(row, column) { rows[row][column] = rng.choice(spares) else "X" }
+    }
+  }
+
+  for piece, run in runs {
+    for at, letter in words[piece] {
+      (down, across) = if run.is_down { (at, 0) } else { (0, at) }
+      rows[run.row + down][run.column + across] = letter
+    }
+  }
+
+  Grid { rows }
+}

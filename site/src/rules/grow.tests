@@ -1,0 +1,80 @@
+import ./examples { Example }
+import ./wording { Hourly }
+
+fn recipe_for(sayings: [Text], shape: Shape = :square, seed: u32 = 1) -> Recipe {
+  hourly = List.filled_by(sayings.size, at => Hourly { from: at, saying: sayings[at] })
+  wording = Wording { hourly, spans: [], hour_names: examples.english_hours }
+  Recipe { wording, shape, names: [], seed }
+}
+
+fn grown_from(recipe: Recipe) -> Grown { grow(recipe) else panic("it didn't fit") }
+
+// Reads the face as a person would, a cell at a time. Only a dark letter or the end of a row ends a
+// word, so words that touch, overlap or are out of order all come out wrong.
+fn read_aloud(face: Face, minute: Int) -> Text {
+  var seen = ""
+  for row, cells in face.grid.rows {
+    for column, cell in cells {
+      letter = cell else continue
+      if face.is_lit(minute, row, column) { seen.add(letter) } else { seen.add(" ") }
+    }
+
+    seen.add(" ")
+  }
+
+  seen.words().list().join(" ")
+}
+
+test "every example reads right all day in every shape" {
+  set_time_limit(120s)
+  wording = each(Example.all).wording()
+  face = grown_from(Recipe { wording, shape: each(Shape.all), names: ["Zoë", "Al"], seed: 7 }).face
+  for minute, phrase in wording.day() {
+    expect read_aloud(face, minute) == spelling.text_of(phrase)
+  }
+}
+
+test "words that are never lit together overlap" {
+  // These 27 letters only fit in 16 cells as TONE, NEAT, and so on.
+  sayings: List<Text> = ["ton", "one", "neat", "eat", "ten", "end", "tea", "ear", "at"]
+  expect grown_from(recipe_for(sayings, seed: each(1, 2, 3))).plate.columns == 4
+}
+
+test "the usual English clock, which is sold as 11 by 10, fits in 10 by 10" {
+  wording = Example.station.wording()
+  grown = grown_from(Recipe { wording, shape: :square, names: [], seed: each(1, 2, 3) })
+  expect grown.plate.columns == 10
+}
+
+test "a seed always grows the same face, and another seed grows another" {
+  recipe = recipe_for(["about [hour]"])
+  expect grown_from(recipe).face.grid == grown_from(recipe).face.grid
+  expect grown_from(recipe).face.grid != grown_from(Recipe { ..recipe, seed: 2 }).face.grid
+}
+
+test "a word can be as wide as the largest plate, and no wider" {
+  expect grown_from(recipe_for(["z".repeat(40)])).plate.columns == 40
+  expect grow(recipe_for(["z".repeat(41)])) is none
+}
+
+// These overlap and contain each other in many ways.
+type Token = a | an | on | no | one | anon | noon | neon
+
+// A phrase has at most 60 characters, and the page says so when a household outgrows every plate.
+type Tail = List<Token> where it.size <= 11
+type Others = List<(Token, Tail)> where it.size <= 12
+
+test "any small household gets a face that reads right" (
+  first: Token,
+  others: Others,
+  shape: Shape,
+  seed: u32,
+) {
+  set_time_limit(120s)
+  sayings = [[first].list()].list() + others.map(((head, tail)) => [head].list() + tail)
+  day = sayings.map(tokens => tokens.map(token => spelling.letters_of(token.name)))
+  names = [spelling.letters_of("Anne")].list()
+  (layout, _) = propose(day, names, shape, seed) else panic("it didn't fit")
+  face = Face.of(layout, day, names) else panic("the layout was refused")
+  for minute, phrase in day { expect read_aloud(face, minute) == spelling.text_of(phrase) }
+}

@@ -1,0 +1,118 @@
+// Looks for a way to fit the words and names on a board. Each takes the first place that suits it,
+// so all that has to be found is a good order for them to take their turns in.
+import random { Rng }
+import ./board { Board }
+import ./face { Run }
+
+// A letter that's left off the board costs more than the cell that it would have taken.
+const cost_of_stray_letter = 2
+
+pub data Piece {
+  codes: List<Int>,
+  // The pieces that come just before this one in some phrase.
+  follows: List<Int> = [],
+  is_name: Bool = false,
+}
+
+pub type Plan { turns: List<Int>, is_down: List<Bool> }
+
+data Outcome { starts: List<Int?>, stray_letters: Int, cost: Int }
+
+pub fn Plan.new(pieces: [Piece], edit rng: Rng) -> Plan {
+  var turns = List.filled_by(pieces.size, at => at)
+  rng.shuffle(edit turns)
+  is_down = pieces.map(piece => piece.is_name and rng.below(2) == 0)
+  Plan { turns: lined_up(turns, pieces), is_down }
+}
+
+// Makes up to `tries` small changes to the plan, and returns each piece's place once they all fit.
+pub fn Plan.fit(edit self, pieces: [Piece], board: Board, tries: Int, edit rng: Rng) -> List<Run>? {
+  var outcome = @play(pieces, board)
+  for _ in 0..tries {
+    if outcome.stray_letters == 0 { break }
+    other = @varied(pieces, edit rng)
+    tried = other.play(pieces, board)
+    if tried.cost <= outcome.cost + leeway(edit rng) {
+      self = other
+      outcome = tried
+    }
+  }
+
+  var runs = List<Run>()
+  for at, start in outcome.starts {
+    runs.push(board.run_at(try start, pieces[at].codes.size, @is_down[at]))
+  }
+
+  runs
+}
+
+// Taking a worse plan now and then gets the search out of dead ends.
+fn leeway(edit rng: Rng) -> Int {
+  var allowed = 0
+  while rng.below(12) == 0 { allowed += 1 }
+
+  allowed
+}
+
+fn Plan.play(self, pieces: [Piece], empty: Board) -> Outcome {
+  var board = copy empty
+  var starts = List<Int?>.filled(pieces.size, none)
+  var stray_letters = 0
+
+  // Where a word that follows each piece may start. Nothing can follow one that didn't fit.
+  var resumes = List.filled(pieces.size, board.size())
+  for at in @turns {
+    piece = pieces[at]
+    if piece.is_name {
+      starts[at] = board.reserve(piece.codes.size, @is_down[at])
+    } else {
+      var earliest = 0
+      for earlier in piece.follows { earliest = max(earliest, resumes[earlier]) }
+
+      starts[at] = board.write_word(piece.codes, earliest)
+      if starts[at] is some(start) { resumes[at] = board.start_after(start + piece.codes.size) }
+    }
+
+    if starts[at] is none { stray_letters += piece.codes.size }
+  }
+
+  Outcome { starts, stray_letters, cost: board.used + stray_letters * cost_of_stray_letter }
+}
+
+// Turns a name, swaps two pieces, or moves a few neighbors together so that they still overlap.
+fn Plan.varied(self, pieces: [Piece], edit rng: Rng) -> Plan {
+  var turns = copy @turns, is_down = @is_down
+  from = rng.below(turns.size)
+  if pieces[turns[from]].is_name and rng.below(2) == 0 {
+    is_down[turns[from]] = not is_down[turns[from]]
+  }
+
+  if rng.below(2) == 0 {
+    turns.swap(from, rng.below(turns.size))
+  } else {
+    until = min(turns.size, from + 1 + rng.below(3))
+    moved = turns[from..until].list()
+    turns.remove_range(from, until)
+    to = rng.below(turns.size + 1)
+    for at, piece in moved { turns.insert(to + at, piece) }
+  }
+
+  Plan { turns: lined_up(turns, pieces), is_down }
+}
+
+// Keeps to the wanted order, except that a word's turn comes after those that it follows.
+fn lined_up(wanted: [Int], pieces: [Piece]) -> List<Int> {
+  var turns = List<Int>()
+  var is_in_line = List.filled(pieces.size, false)
+  for at in wanted { line_up(at, pieces, edit turns, edit is_in_line) }
+
+  turns
+}
+
+fn line_up(at: Int, pieces: [Piece], edit turns: List<Int>, edit is_in_line: List<Bool>) {
+  if is_in_line[at] { return }
+  is_in_line[at] = true
+  for earlier in pieces[at].follows { line_up(earlier, pieces, edit turns, edit is_in_line) }
+
+  turns.push(at)
+}
