@@ -4,6 +4,9 @@ const degree = 3.141592653589793 / 180.0
 const degrees_per_segment = 6
 const segments_per_curve = 24
 
+// The outside of a corner is rounded if it turns by more degrees than this.
+const sharpest_miter = 25.0
+
 pub data Point { x: F64, y: F64 }
 
 pub type Step =
@@ -77,4 +80,35 @@ pub fn encloses(polygon: [Point], spot: Point) -> Bool {
 pub fn path_of(polygon: [Point]) -> Text {
   corners = polygon.map(corner => "{corner.x.to_fixed(2)} {corner.y.to_fixed(2)}")
   "M{corners.join("L")}Z"
+}
+
+// The edge of the mark that a round pen leaves along a line. It goes out along one side and back
+// along the other, so each end of the line is just a corner that turns all the way round.
+pub fn outline(line: [Point], radius: F64) -> List<Point> {
+  require line.size >= 2
+
+  lap = line.list() + line[1..line.size - 1].reversed()
+  var edge = List<Point>()
+  for at, corner in lap {
+    arriving = heading(lap[(at + lap.size - 1) % lap.size], corner)
+    leaving = heading(corner, lap[(at + 1) % lap.size])
+    is_end = at == 0 or at == line.size - 1
+    turn = if is_end { 180.0 } else { (leaving - arriving + 540.0) % 360.0 - 180.0 }
+    side = arriving - 90.0
+    if turn < sharpest_miter {
+      edge.push(corner.moved(side + turn / 2.0, radius / (turn / 2.0 * degree).cos()))
+    } else {
+      for step in 0..=10 {
+        edge.push(corner.moved(side + turn * F64(step) / 10.0, radius))
+      }
+    }
+  }
+
+  edge
+}
+
+fn heading(from: Point, to: Point) -> F64 { (to.y - from.y).atan2(to.x - from.x) / degree }
+
+fn Point.moved(self, degrees: F64, distance: F64) -> Point {
+  @plus(Point { x: (degrees * degree).cos(), y: (degrees * degree).sin() }.times(distance))
 }

@@ -1,0 +1,40 @@
+// The holes to cut for a letter. The clock on the screen draws the same ones, so it needs no font.
+import unicode
+import ./drawing { Point }
+import ./shapes { pitch }
+import ./strokes { Stroke }
+
+const pen_radius = 6.5
+const scale = 0.48
+
+// The outline of each hole, in the cell at this row and column. It's none for a letter that the
+// stencil alphabet doesn't have.
+pub fn holes(letter: Str, row: Int, column: Int) -> List<List<Point>>? {
+  middle = center_of(row, column)
+  (try strokes_of(letter)).map(stroke => {
+    edge = drawing.outline(drawing.follow(stroke), pen_radius)
+    edge.map(corner => corner.minus(drawing.point(0, 50)).times(scale).plus(middle))
+  })
+}
+
+pub fn path(letter: Str, row: Int, column: Int) -> Text? {
+  (try holes(letter, row, column)).map(hole => drawing.path_of(hole)).join("")
+}
+
+pub fn center_of(row: Int, column: Int) -> Point {
+  drawing.point(column * pitch + pitch / 2, row * pitch + pitch / 2)
+}
+
+// Two accents on one letter would be drawn over each other, so at most one is allowed.
+fn strokes_of(letter: Str) -> List<Stroke>? {
+  var found = List<Stroke>(), parts = 0
+  apart = unicode.nfd(letter)
+  for character in apart.chars {
+    more = if parts == 0 { strokes.letter(character) } else { strokes.mark(character) }
+    parts += 1
+    if more.is_empty() or parts > 2 { return none }
+    found.extend(more)
+  }
+
+  found
+}
