@@ -12,7 +12,7 @@ pub fn phrase_of(text: Str) -> Phrase {
   capitals = unicode.nfc(unicode.upper(text))
   for sign in unicode.graphemes(capitals) {
     if sign is "'" | "’" | "ʼ" { continue }
-    if is_letter(sign) {
+    if has_letter(sign) {
       word.push(sign)
     } else if not word.is_empty() {
       phrase.push(replace(edit word, []))
@@ -28,10 +28,7 @@ pub fn letters_of(text: Str) -> Word { phrase_of(text).flat_map(word => word) }
 
 pub fn text_of(phrase: [Word]) -> Text { phrase.map(word => word.join("")).join(" ") }
 
-fn is_letter(sign: Str) -> Bool {
-  for first in sign.chars {
-    return unicode.is_letter(first) or unicode.is_digit(first) or first == '&'
-  }
-
-  false
+// Unicode counts one of the apostrophes as a letter.
+pub fn has_letter(text: Str) -> Bool {
+  text.chars.any(c => (unicode.is_letter(c) and c != 'ʼ') or unicode.is_digit(c) or c == '&')
 }

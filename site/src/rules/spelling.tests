@@ -12,3 +12,10 @@ test "a letter and its accent take one cell, however they were typed" {
 }
 
 test "no word is empty" (text: Text) { expect phrase_of(text).all(word => not word.is_empty()) }
+
+test "any one letter makes a word, so no saying leaves the clock dark" {
+  for code in 0..0x110000 {
+    text = "{Char.of(code) else continue}"
+    if has_letter(text) { expect not phrase_of(text).is_empty() }
+  }
+}

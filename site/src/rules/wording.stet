@@ -11,12 +11,8 @@ pub type Minute = Int where 0 <= it < minutes_in_day
 pub type MinutePast = Int where 0 <= it < 60, "Give a minute from 0 to 59."
 
 // A phrase as it's written, which may have blanks for the clock to fill in.
-pub type Saying = Text where has_letters(it, longest_saying)
-pub type Name = Text where has_letters(it, longest_name)
-
-pub fn has_letters(text: Str, longest: Int) -> Bool {
-  text.char_count() <= longest and not spelling.phrase_of(text).is_empty()
-}
+pub type Saying = Text where spelling.has_letter(it) and it.char_count() <= longest_saying
+pub type Name = Text where spelling.has_letter(it) and it.char_count() <= longest_name
 
 pub table Blank | mark: Str | meaning: Str {
   hour          | "[hour]"  | "this hour"

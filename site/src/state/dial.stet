@@ -1,0 +1,21 @@
+// The time that the clock shows.
+import locale
+import time { TimeOfDay }
+import ../rules/wording { Minute, minutes_in_day }
+
+pub var now = local_minute()
+
+// Looking every second keeps up with a device that has slept, or whose clocks have changed.
+task tick {
+  loop {
+    await sleep(1s)
+    @now = local_minute()
+  }
+}
+
+fn local_minute() -> Minute {
+  (Clock.now().ms().floor_div(60_000) + Window.utc_offset_minutes()).floor_mod(minutes_in_day)
+}
+
+pub fn time_of(minute: Minute) -> TimeOfDay { TimeOfDay.from_ms_since_midnight(minute * 60_000) }
+pub fn label(minute: Minute) -> Text { locale.time(time_of(minute)) }

@@ -1,0 +1,18 @@
+.face { display: block; width: 100%; height: 100%; overflow: visible }
+.plate { fill: var(--plate); filter: var(--plate-shadow, none); transition: fill 0.4s }
+
+.cell {
+  fill: var(--dark-letter);
+  transition: fill var(--fade, 0.25s);
+  animation: sprout 0.4s backwards;
+}
+
+.cell.lit { fill: var(--lit-letter); filter: drop-shadow(0 0 9px var(--glow)) }
+
+@keyframes sprout {
+  from { opacity: 0; translate: 0 22px }
+}
+
+@media (prefers-reduced-motion: reduce) {
+  .cell { animation: none }
+}
