@@ -1,3 +1,4 @@
+import ./views/day_bar { DayBar }
 import ./views/wall { Wall }
 
 view Page() {
@@ -8,6 +9,7 @@ view Page() {
     </header>
     <section class="stage" aria-label="Your clock">
       <Wall/>
+      <DayBar/>
     </section>
   </main>
 }

@@ -1,9 +1,32 @@
 // The time that the clock shows.
 import locale
 import time { TimeOfDay }
+import ../rules/timetable
 import ../rules/wording { Minute, minutes_in_day }
+import ./studio
 
 pub var now = local_minute()
+
+// A time that's being tried out in place of the real one.
+pub var chosen: Minute? = none
+pub var is_playing = false
+pub live shown = @chosen else @now
+
+pub fn show(minute: Minute?) {
+  @is_playing = false
+  @chosen = minute
+}
+
+pub fn play_or_pause() { @is_playing = not @is_playing }
+
+task play {
+  run while @is_playing
+
+  loop {
+    @chosen = timetable.next_change(studio.recipe.wording, @shown)
+    await sleep(800ms)
+  }
+}
 
 // Looking every second keeps up with a device that has slept, or whose clocks have changed.
 task tick {

@@ -3,6 +3,7 @@ import storage
 import worker
 import ../rules/design { first_design }
 import ../rules/grow { Grown, Recipe }
+import ../rules/timetable
 
 pub type Growth = sprouting | grown(Grown) | too_large
 
@@ -10,6 +11,7 @@ live saved = storage.slot("design", first_design())
 
 pub live recipe = @saved.value.recipe
 pub live finish = @saved.value.finish
+pub live stretches = timetable.stretches(@recipe.wording)
 
 // The last clock stays on show while the next one grows.
 pub var growth = Growth.sprouting

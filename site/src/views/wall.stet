@@ -13,7 +13,7 @@ pub view Wall() {
         "Undo the last change, or shorten some phrases."
       </p>
       :grown(grown) => <div class="hung">
-        <ClockFace grown={grown} minute={dial.now} finish={studio.finish}/>
+        <ClockFace grown={grown} minute={dial.shown} finish={studio.finish}/>
       </div>
     }
   </div>
