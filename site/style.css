@@ -40,9 +40,14 @@
 .masthead em { color: var(--primary-text) }
 .masthead p { margin: 0.25rem 0 0; color: var(--muted-foreground) }
 
+.workbench { grid-area: workbench; min-width: 0; padding: 0 2rem 3rem }
+.workbench section { margin-top: 1.75rem }
+.workbench h2 { margin: 0; font-size: 1.3rem; font-weight: 600 }
+.workbench .hint { margin: 0.15rem 0 0.75rem; font-size: 0.875rem; color: var(--muted-foreground) }
+
 @media (max-width: 900px) {
   .studio { display: block }
   .stage { position: static; height: auto; min-height: 0; padding: 1rem }
-  .masthead { padding: 1rem }
+  .masthead, .workbench { padding: 1rem }
   .masthead h1 { font-size: 1.9rem }
 }

@@ -1,4 +1,6 @@
 import ./views/day_bar { DayBar }
+import ./views/face_panel { FacePanel }
+import ./views/toolbar { Toolbar }
 import ./views/wall { Wall }
 
 view Page() {
@@ -8,8 +10,10 @@ view Page() {
       <p>"Write how your family says the time, and a clock grows to fit."</p>
     </header>
     <section class="stage" aria-label="Your clock">
-      <Wall/>
+      <Toolbar/>
+      <Wall shows_names={true}/>
       <DayBar/>
     </section>
+    <div class="workbench"><FacePanel/></div>
   </main>
 }

@@ -1,5 +1,5 @@
 import test_tabs { wait }
-import ./helpers { drawn, let_it_grow, lit, open_at }
+import ./helpers { let_it_grow, lit, open_at, rows }
 
 with test_tabs
 
@@ -17,9 +17,9 @@ test "the clock follows the device's time zone" {
 
 test "the same letters grow again after a reload" {
   tab = open_at(9, 0)
-  before = drawn(tab, ".wall", ".cell")
-  expect before.size == 144
+  before = rows(tab)
+  expect before.map(row => Int(row.size)) == List.filled(12, 12)
   tab.reload()
   let_it_grow(tab)
-  expect drawn(tab, ".wall", ".cell") == before
+  expect rows(tab) == before
 }

@@ -11,7 +11,7 @@ pub fn open_at(
   tab = open_blank_tab(browser: browser)
   tab.set_time_zone(zone)
   tab.set_language("en-GB")
-  wait(Duration.from_ms(((hour * 60 + minute) * 60_000 - Clock.now().ms()).floor_mod(86_400_000)))
+  wait(1m * (hour * 60 + minute - Clock.now().ms() / 60_000).floor_mod(1440))
   tab.visit(address)
   let_it_grow(tab)
   tab
@@ -21,22 +21,30 @@ pub fn let_it_grow(tab: BrowserTab) {
   expect becomes_true(20s, () => tab.count(css(".growing")) == 0)
 }
 
+// One attribute of each of the parent's children that match.
+pub fn attributes(tab: BrowserTab, parent: Str, kind: Str, name: Str) -> List<Text> {
+  List.filled_by(tab.count(css("{parent} > {kind}")), at => {
+    tab.attribute(css("{parent} > :nth-child({at + 1} of {kind})"), name) else panic("it's missing")
+  })
+}
+
+// Each row's letters, from the top.
+pub fn rows(tab: BrowserTab, picture: Str = ".wall") -> List<Text> {
+  List.filled_by(tab.count(css("{picture} [data-row]")), row => {
+    attributes(tab, "{picture} [data-row='{row}']", ".cell", "data-letter").join("")
+  })
+}
+
 pub data Drawn { row: Int, column: Int, letter: Text }
 
 // The letters that are drawn in the cells which match, in reading order.
 pub fn drawn(tab: BrowserTab, picture: Str, kind: Str) -> List<Drawn> {
   var found = List<Drawn>()
   for row in 0..tab.count(css("{picture} [data-row]")) {
-    cells = "{picture} [data-row='{row}'] {kind}"
-    expected = found.size + tab.count(css(cells))
-    var column = 0
-    while found.size < expected {
-      cell = css("{cells}[data-column='{column}']")
-      if tab.count(cell) == 1 {
-        found.push(Drawn { row, column, letter: tab.attribute(cell, "data-letter") else "?" })
-      }
-
-      column += 1
+    line = "{picture} [data-row='{row}']"
+    columns = attributes(tab, line, kind, "data-column").filter_map(column => column.to_int())
+    for at, letter in attributes(tab, line, kind, "data-letter") {
+      found.push(Drawn { row, column: columns[at], letter })
     }
   }
 

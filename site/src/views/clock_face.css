@@ -1,5 +1,5 @@
 .face { display: block; width: 100%; height: 100%; overflow: visible }
-.plate { fill: var(--plate); filter: var(--plate-shadow, none); transition: fill 0.4s }
+.plate { fill: var(--plate); filter: drop-shadow(0 14px 18px #2a170555); transition: fill 0.4s }
 
 .cell {
   fill: var(--dark-letter);
@@ -8,6 +8,8 @@
 }
 
 .cell.lit { fill: var(--lit-letter); filter: drop-shadow(0 0 9px var(--glow)) }
+.cell.named { fill: color-mix(in srgb, var(--lit-letter) 35%, var(--dark-letter)) }
+.ring { fill: none; stroke: var(--lit-letter); stroke-width: 3; stroke-dasharray: 2 9; stroke-linecap: round }
 
 @keyframes sprout {
   from { opacity: 0; translate: 0 22px }

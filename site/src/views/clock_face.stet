@@ -1,11 +1,13 @@
 import ../rules/design { Finish }
 import ../rules/drawing
+import ../rules/face { Run }
 import ../rules/grow { Grown }
 import ../rules/lettering
+import ../rules/shapes { pitch }
 import ../rules/spelling
 import ../rules/wording { Minute }
 
-pub view ClockFace(grown: Grown, minute: Minute, finish: Finish) {
+pub view ClockFace(grown: Grown, minute: Minute, finish: Finish, shows_names: Bool = false) {
   <svg
     class="face finish-{finish.name}"
     viewBox={grown.plate.view_box()}
@@ -20,6 +22,7 @@ pub view ClockFace(grown: Grown, minute: Minute, finish: Finish) {
           <g
             class="cell"
             class.lit={grown.face.is_lit(minute, row, column)}
+            class.named={shows_names and grown.face.is_in_name(row, column)}
             data-column={column}
             data-letter={letter}
             style.animation-delay="{(row + column) * 300 / grown.plate.columns}ms"
@@ -29,7 +32,22 @@ pub view ClockFace(grown: Grown, minute: Minute, finish: Finish) {
         }
       </g>
     }
+    if shows_names {
+      for at, run in grown.face.hidden key at { <Ring run={run}/> }
+    }
   </svg>
+}
+
+// A name is circled, as in a word search, since only the phrase is ever lit.
+view Ring(run: Run) {
+  <rect
+    class="ring"
+    x={Int(run.column) * pitch + 7}
+    y={Int(run.row) * pitch + 7}
+    width={(run.right() - run.column) * pitch - 14}
+    height={(run.bottom() - run.row) * pitch - 14}
+    rx="43"
+  />
 }
 
 // A letter that the stencil alphabet lacks is set in the device's own font.

@@ -4,7 +4,7 @@ import ../state/dial
 import ../state/studio
 import ./clock_face { ClockFace }
 
-pub view Wall() {
+pub view Wall(shows_names: Bool) {
   <div class="wall" class.growing={studio.is_growing}>
     match studio.growth {
       :sprouting => <p class="muted">"Growing your clock…"</p>
@@ -13,7 +13,12 @@ pub view Wall() {
         "Undo the last change, or shorten some phrases."
       </p>
       :grown(grown) => <div class="hung">
-        <ClockFace grown={grown} minute={dial.shown} finish={studio.finish}/>
+        <ClockFace
+          grown={grown}
+          minute={dial.shown}
+          finish={studio.finish}
+          shows_names={shows_names}
+        />
       </div>
     }
   </div>

@@ -1,0 +1,39 @@
+// Checks what people type, and says what's wrong with it in words that they can act on.
+import ./grow { most_names }
+import ./spelling
+import ./wording { Name, longest_name }
+
+pub data Mistake { message: Text }
+
+pub fn read_name(text: Str) -> Name {
+  name = text.trim()
+  if not spelling.has_letter(name) {
+    fail Mistake { message: "A name needs at least one letter." }
+  }
+
+  Name.of(name) else fail Mistake { message: "“{name}” is over {longest_name} characters long." }
+}
+
+// Keeps each name that can be hidden, and says why if any can't.
+pub fn read_names(texts: [Text]) -> (List<Name>, Mistake?) {
+  var names = List<Name>()
+  var mistake: Mistake? = none
+  for text in texts {
+    add_name(edit names, text) catch refusal { mistake = refusal }
+  }
+
+  (names, mistake)
+}
+
+fn add_name(edit names: List<Name>, text: Str) {
+  name = read_name(text)
+  if names.any(other => spelling.letters_of(other) == spelling.letters_of(name)) {
+    fail Mistake { message: "“{name}” is already hidden." }
+  }
+
+  if names.size == most_names {
+    fail Mistake { message: "A clock can hide {most_names} names." }
+  }
+
+  names.push(name)
+}

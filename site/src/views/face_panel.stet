@@ -1,0 +1,86 @@
+// The clock's shape, its color and the names that it hides.
+import widgets/combobox
+import ../rules/design { Finish }
+import ../rules/drawing
+import ../rules/entries { Mistake }
+import ../rules/shapes { Shape }
+import ../state/studio
+import ./clock_face { Glyph }
+
+pub view FacePanel() {
+  <Shapes/>
+  <Names/>
+  <Finishes/>
+}
+
+view Shapes() {
+  <section>
+    <h2>"Shape"</h2>
+    <p class="hint">"The grid shrinks until the words only just fit."</p>
+    <div class="tiles">
+      for shape in Shape.all {
+        plate = shape.plate(10)
+        <button
+          class="plain"
+          aria-pressed={shape == studio.recipe.shape}
+          on.click={studio.change(it => it.recipe.shape = shape)}
+        >
+          <svg viewBox={plate.view_box()} aria-hidden="true">
+            <path d={drawing.path_of(plate.outline)}/>
+          </svg>
+          {shape.title}
+        </button>
+      }
+    </div>
+  </section>
+}
+
+view Names() {
+  var mistake: Mistake? = none
+  live chips = studio.recipe.names.map(name => combobox.Option { value: name, label: name })
+
+  fn hide(chosen: [combobox.Option]) {
+    (names, refusal) = entries.read_names(chosen.map(chip => chip.label))
+    @mistake = refusal
+    studio.change(it => it.recipe.names = names)
+  }
+
+  <section>
+    <h2>"Hidden names"</h2>
+    <p class="hint">
+      "They run across or down among the spare letters, and never light up. "
+      "They're only circled here."
+    </p>
+    <combobox.MultiSelect
+      aria-label="Names to hide"
+      placeholder="Add a name"
+      allows_custom={true}
+      options={[]}
+      no_options=""
+      chosen={@chips}
+      on.change={hide(value)}
+    />
+    if @mistake is some(mistake) { <p class="danger" role="alert">{mistake.message}</p> }
+  </section>
+}
+
+view Finishes() {
+  <section>
+    <h2>"Color"</h2>
+    <p class="hint">"Changing it leaves the letters where they are."</p>
+    <div class="tiles">
+      for finish in Finish.all {
+        <button
+          class="plain"
+          aria-pressed={finish == studio.finish}
+          on.click={studio.change(it => it.finish = finish)}
+        >
+          <svg class="swatch finish-{finish.name}" viewBox="0 0 100 100" aria-hidden="true">
+            <Glyph letter={finish.title.first_bytes(1)} row={0} column={0}/>
+          </svg>
+          {finish.title}
+        </button>
+      }
+    </div>
+  </section>
+}

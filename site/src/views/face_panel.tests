@@ -1,0 +1,103 @@
+import test_tabs { BrowserTab, css }
+import ../helpers { drawn, let_it_grow, lit, open_at, rows }
+
+with test_tabs
+
+fn open_panel() -> BrowserTab {
+  tab = open_at(16, 5)
+  tab
+}
+
+// Reads the letters that are inside each ring.
+fn circled(tab: BrowserTab) -> List<Text> {
+  let_it_grow(tab)
+  cells = drawn(tab, ".wall", ".named")
+  List.filled_by(tab.count(css(".ring")), at => {
+    ring = css(".ring:nth-of-type({at + 1})")
+    [x, y, width, height] = ["x", "y", "width", "height"].map(
+      name => tab.attribute(ring, name)?.to_int() else 0
+    ) else panic("there are four")
+    inside = cells.filter(
+      cell => x < cell.column * 100 + 50 < x + width and y < cell.row * 100 + 50 < y + height
+    )
+    inside.map(cell => cell.letter).join("")
+  })
+}
+
+test "another shape, or Regrow, moves the letters but not the phrase, and Undo puts them back" {
+  set_time_limit(120s)
+  tab = open_panel()
+  before = rows(tab)
+  expect tab.is_disabled("Undo")
+  tab.click(each("Heart", "Regrow"))
+  let_it_grow(tab)
+  after = rows(tab)
+  expect after != before
+  expect lit(tab) == "ITS A BIT PAST FOUR"
+  tab.click("Undo")
+  let_it_grow(tab)
+  expect rows(tab) == before
+  tab.click("Redo")
+  let_it_grow(tab)
+  expect rows(tab) == after
+}
+
+test "of several quick choices, the last is the one that grows" {
+  tab = open_panel()
+  for shape in ["Round", "Tall", "Wide"] { tab.click(shape) }
+  let_it_grow(tab)
+  expect tab.count(css(".wall [data-row]")) == 9
+  expect tab.count(css(".wall [data-row='0'] .cell")) == 16
+}
+
+test "a color leaves the letters where they are, and is kept" {
+  tab = open_panel()
+  before = rows(tab)
+  tab.click("Berry")
+  tab.reload()
+  let_it_grow(tab)
+  expect rows(tab, ".wall .finish-berry") == before
+}
+
+test "a new name is hidden with the others" {
+  tab = open_panel()
+  tab.type("Names to hide", "Zoë Jo")
+  tab.press("enter")
+  expect circled(tab) == ["NANA", "OSCAR", "IVY", "ZOËJO"]
+}
+
+test "a name that can't be hidden is turned down with the reason" {
+  (typed, reason) = each(
+    ("!!!", "A name needs at least one letter."),
+    ("IVY!", "“IVY!” is already hidden."),
+    ("Wolfeschlegelstein", "“Wolfeschlegelstein” is over 16 characters long."),
+  )
+  tab = open_panel()
+  tab.type("Names to hide", typed)
+  tab.press("enter")
+  expect tab.is_visible(reason)
+  expect circled(tab) == ["NANA", "OSCAR", "IVY"]
+}
+
+test "of too many names, the first twelve are kept" {
+  tab = open_panel()
+  tab.paste("Names to hide", "Al, Bo, Cy, Di, Ed, Flo, Gus, Hal, Io, Jo, Kit,")
+  expect tab.is_visible("A clock can hide 12 names.")
+  expect circled(tab)[10..] == ["HAL", "IO"]
+}
+
+test "two tabs build on each other's changes, and neither undoes the other's" {
+  (first, second) = (open_panel(), open_panel())
+  first.click("Heart")
+  second.click("Ocean")
+  expect first.texts(css(".tiles [aria-pressed='true']")) == ["Heart", "Ocean"]
+  expect first.is_disabled("Undo")
+}
+
+test "changes still add up when the browser can't save them" {
+  tab = open_panel()
+  tab.set_storage_full(true)
+  tab.click("Heart")
+  tab.click("Ocean")
+  expect tab.texts(css(".tiles [aria-pressed='true']")) == ["Heart", "Ocean"]
+}

@@ -1,0 +1,30 @@
+import icons { Icon }
+import widgets/tooltips
+import ../state/studio
+
+pub view Toolbar() {
+  <div class="row toolbar">
+    <button
+      class="ghost icon"
+      aria-label="Undo"
+      data-tip="Undo"
+      disabled={not studio.can_undo}
+      on.click={studio.undo_change()}
+    >
+      <Icon name={icons.undo_2}/>
+    </button>
+    <button
+      class="ghost icon"
+      aria-label="Redo"
+      data-tip="Redo"
+      disabled={not studio.can_redo}
+      on.click={studio.redo_change()}
+    >
+      <Icon name={icons.redo_2}/>
+    </button>
+    <button class="ghost" data-tip="Lay out the same words another way" on.click={studio.regrow()}>
+      <Icon name={icons.sprout}/>"Regrow"
+    </button>
+    <tooltips.Tooltips/>
+  </div>
+}
