@@ -1,14 +1,35 @@
 // Checks what people type, and says what's wrong with it in words that they can act on.
 import ./grow { most_names }
 import ./spelling
-import ./wording { Name, longest_name }
+import ./wording { Blank, Name, Saying, longest_name, longest_saying }
 
 pub data Mistake { message: Text }
+
+pub const hourly_blanks: List<Blank> = [:hour, :next]
+pub const span_blanks: List<Blank> = [:hour, :next, :time]
+
+pub fn read_saying(text: Str, blanks: [Blank]) -> Saying {
+  saying = text.trim()
+  if not spelling.has_letter(saying) { fail Mistake { message: "Write at least one word." } }
+  var rest: Text = saying
+  for blank in blanks { rest = rest.replace(blank.mark, " ") }
+
+  if rest.has('[') or rest.has(']') {
+    marks = blanks.map(blank => blank.mark).join(" or ")
+    fail Mistake { message: "Square brackets are only for {marks}." }
+  }
+
+  Saying.of(saying) else fail Mistake { message: "Keep it to {longest_saying} characters." }
+}
 
 pub fn read_name(text: Str) -> Name {
   name = text.trim()
   if not spelling.has_letter(name) {
     fail Mistake { message: "A name needs at least one letter." }
+  }
+
+  if name.has('[') or name.has(']') {
+    fail Mistake { message: "A name can't have square brackets." }
   }
 
   Name.of(name) else fail Mistake { message: "“{name}” is over {longest_name} characters long." }

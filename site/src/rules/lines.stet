@@ -1,0 +1,86 @@
+// Adding, changing and removing the lines of a wording.
+import ./entries { Mistake }
+import ./timetable { Stretch }
+import ./wording { Hourly, Minute, MinutePast, Span, Speaker, Wording, most_spans }
+
+// A line is named by what it holds and not by its position, which another tab could change.
+pub type Line = hourly(Hourly) | span(Span)
+
+pub fn read_hourly(minute: Str, saying: Str) -> Line {
+  from = MinutePast.of(minute.trim().to_int() else -1)
+    else fail Mistake { message: "Give a minute from 0 to 59." }
+  :hourly(Hourly { from, saying: entries.read_saying(saying, entries.hourly_blanks) })
+}
+
+pub fn read_span(start: Minute?, end: Minute?, saying: Str) -> Line {
+  (some(from), some(until)) = (start, end) else fail Mistake { message: "Give both times." }
+  if from == until {
+    fail Mistake { message: "It can't start and end at the same time." }
+  }
+
+  :span(Span { from, until, saying: entries.read_saying(saying, entries.span_blanks) })
+}
+
+pub fn Line.saying(self) -> Text {
+  match self {
+    :hourly(hourly) => hourly.saying
+    :span(span) => span.saying
+  }
+}
+
+// Adds a line, in order of time, and takes out the one that it replaces.
+pub fn with_line(wording: Wording, line: Line, replaced: Line?) -> Wording {
+  var hourly = wording.hourly.filter(other => replaced != some(:hourly(other)))
+  var spans = wording.spans.filter(other => replaced != some(:span(other)))
+  match line {
+    :hourly(added) => {
+      if hourly.first_where(other => other.from == added.from) is some(rival) {
+        fail Mistake { message: "“{rival.saying}” already starts at that minute." }
+      }
+
+      hourly.push(added)
+      hourly.sort_by(other => other.from)
+    }
+    :span(added) => {
+      if spans.first_where(other => (other.from, other.until) == (added.from, added.until))
+          is some(rival) {
+        fail Mistake { message: "“{rival.saying}” already has just those times." }
+      }
+
+      if spans.size == most_spans {
+        fail Mistake { message: "A clock can have {most_spans} special times." }
+      }
+
+      spans.push(added)
+      spans.sort_by(other => other.from)
+    }
+  }
+
+  Wording { ..wording, hourly, spans }
+}
+
+// The last hourly phrase stays, since it's what covers the minutes that no span does.
+pub fn without_line(wording: Wording, line: Line) -> Wording {
+  hourly = wording.hourly.filter(other => line != :hourly(other))
+  if hourly.is_empty() { return wording }
+  Wording { ..wording, hourly, spans: wording.spans.filter(other => line != :span(other)) }
+}
+
+pub fn line_of(wording: Wording, speaker: Speaker) -> Line {
+  match speaker {
+    :hourly(at) => :hourly(wording.hourly[at])
+    :span(at) => :span(wording.spans[at])
+  }
+}
+
+// A minute at which the line is said, close to `near` if it's hourly. It's none if spans cover it
+// completely.
+pub fn time_to_see(wording: Wording, stretches: [Stretch], line: Line, near: Minute) -> Minute? {
+  start = match line {
+    :hourly(hourly) => near / 60 * 60 + hourly.from
+    :span(span) => span.from
+  }
+
+  own = stretches.filter(stretch => line_of(wording, stretch.speaker) == line)
+  own.min_by(stretch => (stretch.from < start, stretch.from))?.from
+}
