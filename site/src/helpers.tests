@@ -65,3 +65,12 @@ pub fn lit(tab: BrowserTab, picture: Str = ".wall") -> Text {
 
   text
 }
+
+pub fn add_span(tab: BrowserTab, from: Str, until: Str, saying: Str) {
+  tab.click("Add a special time")
+  tab.type("What you say", saying)
+  tab.type("From", from)
+  tab.type("Until", until)
+  tab.click("Save")
+  let_it_grow(tab)
+}

@@ -5,6 +5,7 @@ with test_tabs
 
 fn open_panel() -> BrowserTab {
   tab = open_at(16, 5)
+  tab.click("Shape & names")
   tab
 }
 

@@ -1,0 +1,89 @@
+import test_tabs { css }
+import ../helpers { add_span, let_it_grow, lit, open_at }
+
+with test_tabs
+
+test "a new special time is listed in order, and the clock turns to it" {
+  tab = open_at(9, 0)
+  add_span(tab, "07:00", "07:20", "Walk the dog!")
+  expect lit(tab) == "WALK THE DOG"
+  expect tab.texts(css("#spans .when"))[..3] == ["05:00 – 06:30", "07:00 – 07:20", "08:10 – 08:25"]
+  expect tab.texts(css(".speaking .saying")) == ["Walk the dog!"]
+  tab.type("Time of day", "440")
+  expect lit(tab) == "ITS NEARLY HALF PAST SEVEN"
+}
+
+test "a new hourly phrase has its blank filled in" {
+  tab = open_at(9, 0)
+  tab.click("Add an hourly phrase")
+  tab.type("What you say", "as good as")
+  tab.click("Add [next], for the next hour")
+  expect tab.texts(css(".sample")) == ["AS GOOD AS TEN"]
+  tab.type("From this many minutes past", "55")
+  tab.press("enter")
+  let_it_grow(tab)
+  expect lit(tab) == "AS GOOD AS TEN"
+  expect tab.texts(css(".speaking .plain")) == [":55", "as good as [next]"]
+}
+
+test "changing a line replaces it, and keeps its times" {
+  tab = open_at(9, 0)
+  tab.click("Change shoes on now")
+  tab.type("What you say", "[time], hurry")
+  tab.click("Save")
+  let_it_grow(tab)
+  expect lit(tab) == "ITS A BIT PAST EIGHT HURRY"
+  expect tab.texts(css(".speaking .when")) == ["08:10 – 08:25"]
+  expect tab.count(css("#spans li")) == 7
+}
+
+test "a mistake keeps what was typed, and Cancel forgets it" {
+  tab = open_at(9, 0)
+  tab.click("Add an hourly phrase")
+  tab.type("What you say", "soon")
+  tab.click("Save")
+  expect tab.is_visible("Give a minute from 0 to 59.")
+  tab.type("From this many minutes past", "50")
+  tab.click("Save")
+  expect tab.is_visible("“it's nearly [next]” already starts at that minute.")
+  expect tab.value("What you say") == "soon"
+  tab.click("Cancel")
+  expect tab.is_disabled("Undo")
+  tab.click("Add a special time")
+  expect tab.value("What you say") == ""
+}
+
+test "the hourly phrases take over from a special time that's removed" {
+  tab = open_at(9, 0)
+  tab.click("Show 17:00 – 17:40")
+  expect lit(tab) == "ITS TEATIME"
+  tab.click("Remove it's teatime")
+  let_it_grow(tab)
+  expect lit(tab) == "ITS FIVE OCLOCK"
+}
+
+test "a line that shorter ones cover completely says so" {
+  tab = open_at(9, 0)
+  expect not tab.is_visible("Never shows")
+  add_span(tab, "16:40", "17:40", "cake")
+  expect tab.texts(css("li:has(.badge) .saying")) == ["cake"]
+  expect tab.is_visible("Never shows")
+}
+
+test "words that fit no grid get an explanation, and Undo brings the clock back" {
+  tab = open_at(9, 0)
+  add_span(tab, "09:00", "09:30", "z".repeat(41))
+  expect tab.has_text(css(".wall"), "These words didn't fit in a grid 40 letters wide.")
+  tab.click("Undo")
+  let_it_grow(tab)
+  expect lit(tab) == "ITS NINE OCLOCK"
+}
+
+test "a change goes to the right line after another tab has removed the one above it" {
+  (first, second) = (open_at(9, 0), open_at(9, 0))
+  first.click("Change shoes on now")
+  first.type("What you say", "boots on")
+  second.click("Remove it's far too early")
+  first.click("Save")
+  expect second.texts(css("#spans .saying"))[..2] == ["boots on", "it's time to eat"]
+}
