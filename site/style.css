@@ -41,8 +41,9 @@
 .masthead p { margin: 0.25rem 0 0; color: var(--muted-foreground) }
 
 .workbench { grid-area: workbench; min-width: 0; padding: 0 2rem 3rem }
-.workbench section { margin-top: 1.75rem }
-.workbench h2 { margin: 0; font-size: 1.3rem; font-weight: 600 }
+.workbench section { margin-top: 1.25rem }
+.workbench section + section { margin-top: 2rem }
+.workbench h2 { margin: 0; font: 600 1.35rem/1.3 var(--font-heading) }
 .workbench .hint { margin: 0.15rem 0 0.75rem; font-size: 0.875rem; color: var(--muted-foreground) }
 
 @media (max-width: 900px) {

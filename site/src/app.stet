@@ -1,3 +1,4 @@
+import widgets/dialog
 import widgets/tabs
 import ./views/day_bar { DayBar }
 import ./views/face_panel { FacePanel }
@@ -40,5 +41,6 @@ view Page() {
         }
       </tabs.Panel>
     </div>
+    <dialog.ConfirmDialog/>
   </main>
 }

@@ -1,4 +1,7 @@
 // Changes to the phrases.
+import widgets/dialog
+import ../rules/entries
+import ../rules/examples { Example }
 import ../rules/lines { Line }
 import ./dial
 import ./studio
@@ -18,4 +21,24 @@ pub fn remove(line: Line) {
 pub fn try_out(line: Line) {
   minute = lines.time_to_see(studio.recipe.wording, studio.stretches, line, dial.shown) else return
   dial.show(minute)
+}
+
+// Fails with a Mistake if the text can't be a name.
+pub fn rename_hour(hour: Int, text: Str) {
+  name = entries.read_name(text)
+  studio.change(it => it.recipe.wording.hour_names[hour % 12] = name)
+}
+
+pub action start_from(example: Example) {
+  skip if running
+
+  is_own_work = not Example.all.any(other => other.wording() == studio.recipe.wording)
+  if is_own_work {
+    detail = "Undo brings yours back, until you leave the page."
+    if not await dialog.confirm("Replace your phrases?", detail: detail, accept: "Replace") {
+      return
+    }
+  }
+
+  studio.change(it => it.recipe.wording = example.wording())
 }

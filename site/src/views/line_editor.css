@@ -3,6 +3,7 @@
 .blanks b { color: var(--primary-text); font-weight: 500 }
 
 .sample {
+  margin: 0;
   padding: 1.1rem 1rem;
   border-radius: var(--radius);
   background: var(--plate);

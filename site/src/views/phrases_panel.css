@@ -47,3 +47,7 @@ li > .icon { color: var(--muted-foreground) }
 
 .saying em { color: var(--primary-text); font-style: normal }
 .saying :global(svg) { flex: none; width: 0.85rem; color: var(--muted-foreground) }
+
+.examples { margin-top: 1rem }
+.example { display: grid; padding-block: 0.25rem; text-align: start }
+.example q { font: italic 0.95rem var(--font-heading) }

@@ -1,16 +1,20 @@
 // The household's phrases.
 import icons { Icon }
+import widgets/menus
+import ../rules/examples { Example }
 import ../rules/lines { Line }
 import ../rules/wording { Speaker }
 import ../state/dial
 import ../state/studio
 import ../state/writing
+import ./hour_names { HourNames }
 import ./line_editor { LineEditor, Subject }
 
 pub view PhrasesPanel() {
   var editing: Subject? = none
   live wording = studio.recipe.wording
 
+  <Examples/>
   <section>
     <div class="row">
       <h2>"Special times"</h2>
@@ -51,9 +55,23 @@ pub view PhrasesPanel() {
       }
     </ul>
   </section>
+  <HourNames/>
   if @editing is some(subject) {
     <LineEditor subject={subject} on.close={@editing = none}/>
   }
+}
+
+view Examples() {
+  <div class="examples">
+    <menus.Menu class="small">
+      view label() { "Start from an example" <Icon name={icons.chevron_down}/> }
+      for example in Example.all {
+        <menus.MenuItem aria-label={example.title} on.click={writing.start_from(example)}>
+          <span class="example">{example.title}<q class="muted">{example.sample}</q></span>
+        </menus.MenuItem>
+      }
+    </menus.Menu>
+  </div>
 }
 
 view LineRow(when: Str, line: Line, speaker: Speaker, can_go: Bool = true, on.edit) {

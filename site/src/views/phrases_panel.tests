@@ -87,3 +87,32 @@ test "a change goes to the right line after another tab has removed the one abov
   first.click("Save")
   expect second.texts(css("#spans .saying"))[..2] == ["boots on", "it's time to eat"]
 }
+
+test "an hour can be renamed, but not to nothing" {
+  tab = open_at(11, 55)
+  tab.type("Word for 12", "high noon")
+  tab.press("enter")
+  let_it_grow(tab)
+  expect lit(tab) == "ITS NEARLY HIGH NOON"
+  tab.type("Word for 12", "")
+  tab.press("enter")
+  expect tab.is_visible("A name needs at least one letter.")
+  expect tab.value("Word for 12") == "high noon"
+}
+
+test "an example replaces another at once, but asks before it replaces a person's own phrases" {
+  tab = open_at(16, 55)
+  tab.click("Start from an example")
+  tab.click("Bei Oma")
+  let_it_grow(tab)
+  expect lit(tab) == "ES IST KURZ VOR FÜNF"
+  tab.click("Remove gute Nacht")
+  tab.click("Start from an example")
+  tab.click("The station clock")
+  tab.click("Cancel")
+  expect tab.texts(css("#spans .saying")) == ["es ist Zeit für Kuchen"]
+  tab.click("Start from an example")
+  tab.click("The station clock")
+  tab.click("Replace")
+  expect tab.is_visible("There are none yet. When is teatime?")
+}
