@@ -1,5 +1,6 @@
 import icons { Icon }
 import widgets/tooltips
+import ../state/screen
 import ../state/studio
 
 pub view Toolbar() {
@@ -24,6 +25,9 @@ pub view Toolbar() {
     </button>
     <button class="ghost" data-tip="Lay out the same words another way" on.click={studio.regrow()}>
       <Icon name={icons.sprout}/>"Regrow"
+    </button>
+    <button class="primary end" on.click={screen.open_clock()}>
+      <Icon name={icons.maximize}/>"Full screen"
     </button>
     <tooltips.Tooltips/>
   </div>

@@ -1,0 +1,14 @@
+.big-clock {
+  --fade: 1.5s;
+  position: fixed;
+  inset: 0;
+  display: grid;
+  place-items: center;
+  background: color-mix(in srgb, var(--plate) 82%, #140c00);
+  color: var(--lit-letter);
+}
+
+.hung { position: absolute; inset: 3vmin }
+.buttons { position: absolute; inset: 1rem 1rem auto; z-index: 1; justify-content: end; transition: opacity 0.6s }
+.resting { cursor: none }
+.resting .buttons:not(:has(:focus-visible)) { opacity: 0 }

@@ -1,0 +1,37 @@
+import test_tabs { css, wait }
+import ../helpers { lit, open_at }
+
+with test_tabs
+
+test "the full-screen clock keeps the real time, whatever was being tried, even after a reload" {
+  tab = open_at(16, 59)
+  tab.type("Time of day", "0")
+  tab.click("Full screen")
+  expect lit(tab, ".big-clock") == "ITS NEARLY TEATIME"
+  tab.reload()
+  wait(61s)
+  expect lit(tab, ".big-clock") == "ITS TEATIME"
+}
+
+test "the button, Escape and Back each return to the workshop" {
+  tab = open_at(9, 0)
+  for way in ["button", "escape", "back"] {
+    tab.click("Full screen")
+    expect not tab.is_visible("Regrow")
+    match way {
+      "button" => tab.click("Back to the workshop")
+      "escape" => tab.press("escape")
+      else => tab.back()
+    }
+
+    expect tab.is_visible("Regrow")
+  }
+}
+
+test "the buttons fade out, and come back at a touch" {
+  tab = open_at(9, 0, address: "/#clock")
+  wait(5s)
+  expect tab.count(css(".resting")) == 1
+  tab.click(css(".face"))
+  expect tab.count(css(".resting")) == 0
+}
