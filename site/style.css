@@ -52,3 +52,10 @@
   .masthead, .workbench { padding: 1rem }
   .masthead h1 { font-size: 1.9rem }
 }
+
+/* A printout has only what's on the wall. */
+@media print {
+  .studio { display: block; min-height: 0 }
+  .stage { position: static; height: auto; padding: 0; background: none }
+  .masthead, .workbench, .studio .stage > :not(.wall) { display: none }
+}

@@ -6,6 +6,7 @@ import ./strokes { Stroke }
 
 const pen_radius = 6.5
 const scale = 0.48
+pub const font_size = 72
 
 // The outline of each hole, in the cell at this row and column. It's none for a letter that the
 // stencil alphabet doesn't have.
@@ -21,7 +22,10 @@ pub fn path(letter: Str, row: Int, column: Int) -> Text? {
   (try holes(letter, row, column)).map(hole => drawing.path_of(hole)).join("")
 }
 
-pub fn center_of(row: Int, column: Int) -> Point {
+// Where a letter that's set in a font stands, so that it lines up with the others.
+pub fn foot_of(row: Int, column: Int) -> Point { center_of(row, column).plus(drawing.point(0, 26)) }
+
+fn center_of(row: Int, column: Int) -> Point {
   drawing.point(column * pitch + pitch / 2, row * pitch + pitch / 2)
 }
 

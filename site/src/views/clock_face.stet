@@ -55,11 +55,11 @@ pub view Glyph(letter: Str, row: Int, column: Int) {
   if lettering.path(letter, row, column) is some(path) {
     <path d={path}/>
   } else {
-    center = lettering.center_of(row, column)
+    foot = lettering.foot_of(row, column)
     <text
-      x={center.x}
-      y={center.y + 26.0}
-      font-size="72"
+      x={foot.x}
+      y={foot.y}
+      font-size={lettering.font_size}
       font-family="sans-serif"
       text-anchor="middle"
     >

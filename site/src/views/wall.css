@@ -5,3 +5,7 @@
 @media (max-width: 900px) {
   .wall { flex: none; aspect-ratio: 1; width: 100%; max-height: 70dvh }
 }
+
+@media print {
+  .wall { flex: none; aspect-ratio: auto; height: 95vh; max-height: none }
+}

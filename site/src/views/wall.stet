@@ -1,10 +1,8 @@
-// The clock as it would hang on a wall.
-import ../rules/grow { most_columns }
-import ../state/dial
+// The place where a picture of the clock hangs, once there's a clock to show.
+import ../rules/grow { Grown, most_columns }
 import ../state/studio
-import ./clock_face { ClockFace }
 
-pub view Wall(shows_names: Bool) {
+pub view Wall(picture: view(Grown)) {
   <div class="wall" class.growing={studio.is_growing}>
     match studio.growth {
       :sprouting => <p class="muted">"Growing your clock…"</p>
@@ -12,14 +10,7 @@ pub view Wall(shows_names: Bool) {
         "These words didn't fit in a grid {most_columns} letters wide. "
         "Undo the last change, or shorten some phrases."
       </p>
-      :grown(grown) => <div class="hung">
-        <ClockFace
-          grown={grown}
-          minute={dial.shown}
-          finish={studio.finish}
-          shows_names={shows_names}
-        />
-      </div>
+      :grown(grown) => <div class="hung">picture(grown)</div>
     }
   </div>
 }

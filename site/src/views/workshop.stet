@@ -1,18 +1,25 @@
 // The screen on which a clock is designed.
 import widgets/tabs
+import ../rules/stencil { Options }
+import ../state/dial
+import ../state/studio
+import ./clock_face { ClockFace }
 import ./day_bar { DayBar }
 import ./face_panel { FacePanel }
 import ./phrases_panel { PhrasesPanel }
+import ./stencil_panel { StencilPanel, StencilPreview }
 import ./toolbar { Toolbar }
 import ./wall { Wall }
 
 table Panel | title: Str {
   phrases   | "Phrases"
   face      | "Shape & names"
+  stencil   | "Stencil"
 }
 
 pub view Workshop() {
   var panel = Panel.phrases
+  var options = Options {}
 
   <main class="studio">
     <header class="masthead">
@@ -21,8 +28,21 @@ pub view Workshop() {
     </header>
     <section class="stage" aria-label="Your clock">
       <Toolbar/>
-      <Wall shows_names={@panel == :face}/>
-      <DayBar/>
+      <Wall>
+        view picture(grown) {
+          if @panel == :stencil {
+            <StencilPreview grown={grown} options={@options}/>
+          } else {
+            <ClockFace
+              grown={grown}
+              minute={dial.shown}
+              finish={studio.finish}
+              shows_names={@panel == :face}
+            />
+          }
+        }
+      </Wall>
+      if @panel != :stencil { <DayBar/> }
     </section>
     <div class="workbench">
       <tabs.Tabs
@@ -38,6 +58,9 @@ pub view Workshop() {
         match @panel {
           :phrases => <PhrasesPanel/>
           :face => <FacePanel/>
+          :stencil => if studio.growth is :grown(grown) {
+            <StencilPanel grown={grown} options={edit @options}/>
+          }
         }
       </tabs.Panel>
     </div>

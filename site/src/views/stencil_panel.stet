@@ -1,0 +1,108 @@
+// The files for building a real clock.
+import browser
+import icons { Icon }
+import ../rules/drawing
+import ../rules/grow { Grown }
+import ../rules/shapes { pitch }
+import ../rules/stencil { Options, Style }
+import ../state/studio
+import ./clock_face { Glyph }
+
+pub view StencilPanel(grown: Grown, edit options: Options) {
+  live plain_letters = stencil.plain_letters(grown.face)
+
+  <section>
+    <h2>"A stencil of the face"</h2>
+    <p class="hint">
+      "Its letters have little bridges, so the middle of an O stays put when it's cut."
+    </p>
+    <div class="stack">
+      <Settings grown={grown} options={edit @options}/>
+      if not @plain_letters.is_empty() {
+        <p class="alert warning">
+          "The stencil alphabet has no {@plain_letters.join(" ")}. "
+          "Those are plain text in the file, so outline and bridge them before you cut."
+        </p>
+      }
+      <div class="row">
+        <button
+          class="primary"
+          disabled={studio.is_growing}
+          on.click={Files.download(stencil_file(grown, @options))}
+        >
+          <Icon name={icons.download}/>"Download the stencil"
+        </button>
+        <button disabled={studio.is_growing} on.click={Window.print()}>
+          <Icon name={icons.printer}/>"Print to fit a page"
+        </button>
+      </div>
+    </div>
+  </section>
+  <section>
+    <h2>"Wiring it up?"</h2>
+    <p class="hint">
+      "This spreadsheet lists which letters to light at each change in the day. "
+      "R2L4-L6 means the second row's fourth to sixth letters, as you face the clock."
+    </p>
+    <button
+      disabled={studio.is_growing}
+      on.click={Files.download(File([stencil.lighting_plan(grown.face)], "word-clock-lights.csv"))}
+    >
+      <Icon name={icons.lightbulb}/>"Download the lighting plan"
+    </button>
+  </section>
+}
+
+view Settings(grown: Grown, edit options: Options) {
+  <div>
+    <div class="segmented">
+      for style in Style.all {
+        <button aria-pressed={style == @options.style} on.click={@options.style = style}>
+          {style.title}
+        </button>
+      }
+    </div>
+    <p class="purpose muted">{@options.style.purpose}</p>
+  </div>
+  <label>
+    "Width"
+    <input
+      type="range"
+      aria-label="Width"
+      min="100"
+      max="1000"
+      step="10"
+      value={edit @options.width}
+    />
+    <small id="measures">
+      "{@options.width} by {@options.millimeters(grown.plate.height(), grown.plate)} mm, "
+      "with a letter every {@options.millimeters(pitch, grown.plate)} mm"
+    </small>
+  </label>
+  <label>
+    <input type="checkbox" role="switch" checked={edit @options.is_mirrored}/>
+    "Mirror it, to cut from the back"
+  </label>
+}
+
+pub view StencilPreview(grown: Grown, options: Options) {
+  <svg class="sheet" viewBox={grown.plate.view_box()} role="img" aria-label="The stencil">
+    <g
+      transform={options.transform(grown.plate)}
+      fill={options.style.hole}
+      stroke={options.style.line}
+      stroke-width="1.5"
+    >
+      <path fill={options.style.plate} d={drawing.path_of(grown.plate.outline)}/>
+      for row, cells in grown.face.grid.rows key row {
+        for column, cell in cells key column {
+          if cell is some(letter) { <Glyph letter={letter} row={row} column={column}/> }
+        }
+      }
+    </g>
+  </svg>
+}
+
+fn stencil_file(grown: Grown, options: Options) -> File {
+  Files.from_bytes("word-clock-stencil.svg", "image/svg+xml", stencil.svg(grown, options))
+}

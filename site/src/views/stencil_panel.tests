@@ -1,0 +1,42 @@
+import test_tabs { css }
+import ../helpers { add_span, drawn, let_it_grow, open_at }
+import ../rules/lettering
+
+with test_tabs
+
+test "the stencil has just the letters of the clock that's on show, in the same cells" {
+  tab = open_at(9, 0)
+  tab.click("Stencil")
+  tab.click("Regrow")
+  expect tab.is_disabled("Download the stencil")
+  let_it_grow(tab)
+  tab.click("Download the stencil")
+  tab.click("Phrases")
+  paths = drawn(tab, ".wall", ".cell")
+    .filter_map(cell => lettering.path(cell.letter, cell.row, cell.column))
+  file = tab.downloads()[0].text()
+  expect paths.size == 144
+  expect file.lines().filter(line => line.starts_with("<path d=")).join("")
+    == paths.map(path => "<path d=\"{path}\"/>").join("")
+}
+
+test "the settings reach the measurements and the file" {
+  tab = open_at(9, 0)
+  tab.click("Stencil")
+  tab.type("Width", "670")
+  tab.click("Outlines")
+  tab.click("Mirror it, to cut from the back")
+  expect tab.texts(css("#measures")) == ["670 by 670.0 mm, with a letter every 50.0 mm"]
+  tab.click("Download the stencil")
+  file = tab.downloads()[0].text()
+  expect file.contains(`width="670mm"`) and file.contains(`scale(-1 1)" fill="none"`)
+}
+
+test "letters that can't be cut are named, and the plan has their phrase" {
+  tab = open_at(9, 0)
+  add_span(tab, "10:00", "10:30", "чай")
+  tab.click("Stencil")
+  expect tab.has_text(css(".alert"), "The stencil alphabet has no А Й Ч.")
+  tab.click("Download the lighting plan")
+  expect tab.downloads()[0].text().contains("\n10:00,ЧАЙ,R")
+}
