@@ -9,6 +9,8 @@
 
 .cell.lit { fill: var(--lit-letter); filter: drop-shadow(0 0 9px var(--glow)) }
 .cell.named { fill: color-mix(in srgb, var(--lit-letter) 35%, var(--dark-letter)) }
+.band { fill: var(--lit-letter); fill-opacity: 0.05; stroke: var(--lit-letter); stroke-opacity: 0.4; stroke-width: 2 }
+.face:has(.band) .cell:not(.lit) { fill: color-mix(in srgb, var(--lit-letter) 20%, var(--dark-letter)) }
 .ring { fill: none; stroke: var(--lit-letter); stroke-width: 3; stroke-dasharray: 2 9; stroke-linecap: round }
 
 @keyframes sprout {

@@ -5,9 +5,13 @@ import ../rules/grow { Grown }
 import ../rules/lettering
 import ../rules/shapes { pitch }
 import ../rules/spelling
+import ../rules/survey
 import ../rules/wording { Minute }
 
-pub view ClockFace(grown: Grown, minute: Minute, finish: Finish, shows_names: Bool = false) {
+// What's pointed out on the face. A mark is drawn round its letters, since only the phrase is lit.
+pub type Marks = bare | names | words
+
+pub view ClockFace(grown: Grown, minute: Minute, finish: Finish, marks: Marks = :bare) {
   <svg
     class="face finish-{finish.name}"
     viewBox={grown.plate.view_box()}
@@ -15,6 +19,11 @@ pub view ClockFace(grown: Grown, minute: Minute, finish: Finish, shows_names: Bo
     aria-label="The clock says {spelling.text_of(grown.face.day[minute])}"
   >
     <path class="plate" d={drawing.path_of(grown.plate.outline)}/>
+    if marks == :names {
+      for at, run in grown.face.hidden key at { <Mark run={run} class="ring"/> }
+    } else if marks == :words {
+      for word in survey.words(grown.face) { <Mark run={word.run} class="band"/> }
+    }
     for row, cells in grown.face.grid.rows key row {
       <g data-row={row}>
         for column, cell in cells key (column, cell else "") {
@@ -22,7 +31,7 @@ pub view ClockFace(grown: Grown, minute: Minute, finish: Finish, shows_names: Bo
           <g
             class="cell"
             class.lit={grown.face.is_lit(minute, row, column)}
-            class.named={shows_names and grown.face.is_in_name(row, column)}
+            class.named={marks == :names and grown.face.is_in_name(row, column)}
             data-column={column}
             data-letter={letter}
             style.animation-delay="{(row + column) * 300 / grown.plate.columns}ms"
@@ -32,21 +41,17 @@ pub view ClockFace(grown: Grown, minute: Minute, finish: Finish, shows_names: Bo
         }
       </g>
     }
-    if shows_names {
-      for at, run in grown.face.hidden key at { <Ring run={run}/> }
-    }
   </svg>
 }
 
-// A name is circled, as in a word search, since only the phrase is ever lit.
-view Ring(run: Run) {
+view Mark(run: Run, ...rect) {
   <rect
-    class="ring"
     x={Int(run.column) * pitch + 7}
     y={Int(run.row) * pitch + 7}
     width={(run.right() - run.column) * pitch - 14}
     height={(run.bottom() - run.row) * pitch - 14}
     rx="43"
+    ...
   />
 }
 

@@ -3,18 +3,20 @@ import widgets/tabs
 import ../rules/stencil { Options }
 import ../state/dial
 import ../state/studio
-import ./clock_face { ClockFace }
+import ./clock_face { ClockFace, Marks }
 import ./day_bar { DayBar }
 import ./face_panel { FacePanel }
+import ./fit_panel { FitPanel }
 import ./phrases_panel { PhrasesPanel }
 import ./stencil_panel { StencilPanel, StencilPreview }
 import ./toolbar { Toolbar }
 import ./wall { Wall }
 
-table Panel | title: Str {
-  phrases   | "Phrases"
-  face      | "Shape & names"
-  stencil   | "Stencil"
+table Panel | title: Str      | marks: Marks {
+  phrases   | "Phrases"       | :bare
+  face      | "Shape & names" | :names
+  fit       | "How it fits"   | :words
+  stencil   | "Stencil"       | :bare
 }
 
 pub view Workshop() {
@@ -37,7 +39,7 @@ pub view Workshop() {
               grown={grown}
               minute={dial.shown}
               finish={studio.finish}
-              shows_names={@panel == :face}
+              marks={@panel.marks}
             />
           }
         }
@@ -58,6 +60,7 @@ pub view Workshop() {
         match @panel {
           :phrases => <PhrasesPanel/>
           :face => <FacePanel/>
+          :fit => if studio.growth is :grown(grown) { <FitPanel face={grown.face}/> }
           :stencil => if studio.growth is :grown(grown) {
             <StencilPanel grown={grown} options={edit @options}/>
           }
