@@ -1,7 +1,9 @@
 import widgets/dialog
+import widgets/toasts
 import ./state/screen
 import ./state/studio
 import ./views/big_clock { BigClock }
+import ./views/shared_clock { SharedClock }
 import ./views/workshop { Workshop }
 
 view Page() {
@@ -10,9 +12,12 @@ view Page() {
       <BigClock growth={studio.growth} finish={studio.finish}>
         <button on.click={screen.close_clock()}>"Back to the workshop"</button>
       </BigClock>
+    } else if screen.shared_code is some(code) {
+      <SharedClock code={code}/>
     } else {
       <Workshop/>
     }
     <dialog.ConfirmDialog/>
+    <toasts.ToastList/>
   </div>
 }

@@ -1,4 +1,5 @@
 // Everything that a person chooses about their clock. This is what's saved.
+import codec
 import json { Json }
 import ./examples { Example }
 import ./grow { Recipe }
@@ -26,4 +27,12 @@ pub fn first_design() -> Design {
     },
     finish: :ink,
   }
+}
+
+// A whole design as text that can go in a link.
+pub fn Design.code(self) -> Text { codec.base64_url(json.encode(self)) }
+
+pub fn from_code(code: Str) -> Design? {
+  bytes = try codec.from_base64(code)
+  json.try_decode<Design>(try bytes.utf8())
 }

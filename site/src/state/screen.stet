@@ -2,15 +2,35 @@
 // wall is still a clock after a reload.
 import browser
 import router
+import widgets/toasts
+import ../rules/design { Design }
 
 pub live is_clock = router.fragment() == "clock"
 
+// A design that's shared goes after the #, which a browser never sends to the site.
+pub live shared_code: Text? = router.fragment().strip_prefix("clock=")
+
 var wake_lock: WakeLockSentinel? = none
 
-pub action open_clock() {
-  overlap if running
+pub action copy_link(shared: Design) {
+  skip if running
 
-  if not @is_clock { router.push("#clock") }
+  address = window.location.href
+  if await Clipboard.write("{address.cut('#').0}#clock={shared.code()}") {
+    toasts.show("Copied. Anyone who opens the link sees this clock.", kind: :success)
+  } else {
+    router.push("#clock={shared.code()}")
+    toasts.show("This browser wouldn't copy the link, so it's in the address bar.")
+  }
+}
+
+pub fn open_clock() {
+  router.push("#clock")
+  fill_screen()
+}
+
+pub action fill_screen() {
+  overlap if running
 
   // Where the browser won't go full screen, the clock still fills its window.
   if not has_full_screen() { return }

@@ -1,7 +1,7 @@
 // The clock by itself, always at the real time.
 import ../rules/design { Finish }
 import ../state/dial
-import ../state/studio { Growth }
+import ../state/growing { Growth }
 import ./clock_face { ClockFace }
 
 // `children` are the buttons, which fade out while nobody is touching the page.

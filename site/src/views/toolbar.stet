@@ -26,7 +26,10 @@ pub view Toolbar() {
     <button class="ghost" data-tip="Lay out the same words another way" on.click={studio.regrow()}>
       <Icon name={icons.sprout}/>"Regrow"
     </button>
-    <button class="primary end" on.click={screen.open_clock()}>
+    <button class="ghost end" aria-label="Copy a link" on.click={screen.copy_link(studio.current)}>
+      <Icon name={icons.link}/><span class="wide-only">"Copy a link"</span>
+    </button>
+    <button class="primary" on.click={screen.open_clock()}>
       <Icon name={icons.maximize}/>"Full screen"
     </button>
     <tooltips.Tooltips/>

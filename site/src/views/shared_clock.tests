@@ -1,0 +1,46 @@
+import test_tabs { BrowserTab, css, wait }
+import ../helpers { add_span, lit, open_at, rows }
+
+with test_tabs
+
+fn link_from(tab: BrowserTab) -> Text {
+  tab.click("Copy a link")
+  wait(100ms)
+  link = tab.copied() else panic("nothing was copied")
+  "/#{link.cut('#').1 else ""}"
+}
+
+test "a link shows a friend the same clock, which they can go on to edit" {
+  set_time_limit(120s)
+  mine = open_at(9, 0)
+  add_span(mine, "08:30", "09:30", "café o'clock???")
+  friend = open_at(9, 0, address: link_from(mine), browser: "phone")
+  wait(1s)
+  expect lit(friend, ".big-clock") == "CAFÉ OCLOCK"
+  expect rows(friend, ".big-clock") == rows(mine)
+  friend.click("Edit a copy")
+  expect friend.is_visible("Change café o'clock???")
+}
+
+test "a link replaces a person's own clock only once they've agreed" {
+  tab = open_at(9, 0)
+  link = link_from(tab)
+  tab.click("Remove shoes on now")
+  tab.visit(link)
+  tab.click("Edit a copy")
+  tab.click("Cancel")
+  tab.click("Make your own")
+  expect tab.count(css("#spans li")) == 6
+  tab.visit(link)
+  tab.click("Edit a copy")
+  tab.click("Replace")
+  expect tab.count(css("#spans li")) == 7
+  tab.click("Undo")
+  expect tab.count(css("#spans li")) == 6
+}
+
+test "a link that has been cut short says so" {
+  tab = open_at(9, 0)
+  tab.visit(link_from(tab).first_bytes(200))
+  expect tab.is_visible("This link has no clock in it")
+}
