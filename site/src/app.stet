@@ -9,7 +9,7 @@ import ./views/workshop { Workshop }
 view Page() {
   <div on.keydown.escape={if screen.is_clock { screen.close_clock() }}>
     if screen.is_clock {
-      <BigClock growth={studio.growth} finish={studio.finish}>
+      <BigClock growth={studio.growth} shown={studio.current}>
         <button on.click={screen.close_clock()}>"Back to the workshop"</button>
       </BigClock>
     } else if screen.shared_code is some(code) {

@@ -23,7 +23,7 @@ pub fn first_design() -> Design {
       wording: Example.teatime.wording(),
       shape: :square,
       names: ["Nana", "Oscar", "Ivy"],
-      seed: 1,
+      seed: 9,
     },
     finish: :ink,
   }

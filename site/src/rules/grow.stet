@@ -106,7 +106,7 @@ fn fit_on(take plate: Plate, pieces: [Piece], work: Int, edit plan: Plan, edit r
 }
 
 // Spare cells borrow their letters from the words, so that they blend in whatever the alphabet.
-// They leave out the vowels, so that they don't spell something rude by chance.
+// They leave out the vowels, so that they seldom spell anything by chance.
 fn write_out(words: [Word], runs: [Run], plate: Plate, edit rng: Rng) -> Grid {
   spares = words.flat_map(word => word.filter(letter => not "AEIOUY&".contains(letter)))
   var rows = List.filled(plate.rows, List<Letter?>.filled(plate.columns, none))

@@ -60,7 +60,7 @@ pub fn with_line(wording: Wording, line: Line, replaced: Line?) -> Wording {
 }
 
 // The last hourly phrase stays, since it's what covers the minutes that no span does.
-pub fn without_line(wording: Wording, line: Line) -> Wording {
+pub fn without_line(take wording: Wording, line: Line) -> Wording {
   hourly = wording.hourly.filter(other => line != :hourly(other))
   if hourly.is_empty() { return wording }
   Wording { ..wording, hourly, spans: wording.spans.filter(other => line != :span(other)) }

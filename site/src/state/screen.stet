@@ -9,6 +9,7 @@ pub live is_clock = router.fragment() == "clock"
 
 // A design that's shared goes after the #, which a browser never sends to the site.
 pub live shared_code: Text? = router.fragment().strip_prefix("clock=")
+live is_in_workshop = not @is_clock and @shared_code is none
 
 var wake_lock: WakeLockSentinel? = none
 
@@ -41,7 +42,7 @@ pub fn close_clock() { router.push("#") }
 
 // A browser drops the lock whenever the tab is hidden, so it's asked for again each time.
 task keep_awake {
-  run while @is_clock
+  run while not @is_in_workshop
 
   if not navigator.supports("wakeLock") { return }
   loop {
@@ -54,7 +55,7 @@ task keep_awake {
 }
 
 task give_back_screen {
-  run while not @is_clock
+  run while @is_in_workshop
 
   if @wake_lock.take() is some(lock) {
     await lock.release() catch _ {}

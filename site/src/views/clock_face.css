@@ -1,5 +1,10 @@
 .face { display: block; width: 100%; height: 100%; overflow: visible }
-.plate { fill: var(--plate); filter: drop-shadow(0 14px 18px #2a170555); transition: fill 0.4s }
+
+.plate {
+  fill: var(--plate);
+  filter: var(--plate-shadow, drop-shadow(0 14px 18px #2a170555));
+  transition: fill 0.4s;
+}
 
 .cell {
   fill: var(--dark-letter);

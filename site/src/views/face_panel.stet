@@ -16,7 +16,7 @@ pub view FacePanel() {
 view Shapes() {
   <section>
     <h2>"Shape"</h2>
-    <p class="hint">"The grid shrinks until the words only just fit."</p>
+    <p class="hint">"The grid shrinks for as long as a way is found to fit the words."</p>
     <div class="tiles">
       for shape in Shape.all {
         plate = shape.plate(10)

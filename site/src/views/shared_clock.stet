@@ -21,7 +21,7 @@ pub view SharedClock(code: Str) {
 view Gift(gift: Design) {
   live nursery = growing.nursery(gift.recipe)
 
-  <BigClock growth={@nursery.growth} finish={gift.finish}>
+  <BigClock growth={@nursery.growth} shown={gift}>
     <button on.click={screen.fill_screen()}>"Full screen"</button>
     <button on.click={screen.close_clock()}>"Make your own"</button>
     <button class="primary" on.click={adopt(gift)}>"Edit a copy"</button>
