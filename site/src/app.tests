@@ -1,5 +1,6 @@
 import test_tabs { css, wait }
 import ./helpers { let_it_grow, lit, open_at, rows }
+import ./rules/lettering
 
 with test_tabs
 
@@ -15,10 +16,24 @@ test "the clock follows the device's time zone" {
   expect lit(tab) == "ITS A BIT PAST FOUR"
 }
 
+// Only the recipe is saved, so a change to the search would rearrange clocks that people have cut.
 test "the same letters grow again after a reload" {
   tab = open_at(9, 0)
   before = rows(tab)
-  expect before.map(row => Int(row.size)) == List.filled(12, 12)
+  expect before.join("\n") == """
+    ITSHOESFARIN
+    TOOQUARTERVA
+    GONEARLYGTYN
+    WAYBITHALFTA
+    PASTEATIMEHT
+    TONEATWOFIVE
+    OSCAREIGHTEN
+    SEVENINESIXR
+    THREEFOURNOW
+    ELEVENTWELVE
+    OCLOCKTRTSNH
+    BEDTIMETCTST
+    """
   tab.reload()
   let_it_grow(tab)
   expect rows(tab) == before
@@ -47,4 +62,12 @@ test "every panel fits a phone" {
 test "nothing breaks when someone presses things at random" {
   set_time_limit(120s)
   open_at(9, 0).run_random_steps(60)
+}
+
+test "a cell draws its own letter in its own place" {
+  tab = open_at(8, 9)
+  stem = css(".wall [data-row='0'] [data-column='0'] path")
+  expect tab.attribute(stem, "d") == lettering.path("I", 0, 0)
+  expect tab.attribute(css(".wall [data-row='1'] [data-column='3'] path"), "d")
+    == lettering.path("Q", 1, 3)
 }

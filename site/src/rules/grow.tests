@@ -1,5 +1,5 @@
 import ./examples { Example }
-import ./wording { Hourly }
+import ./wording { Hourly, Span }
 
 fn recipe_for(sayings: [Text], shape: Shape = :square, seed: u32 = 1) -> Recipe {
   hourly = List.filled_by(sayings.size, at => Hourly { from: at, saying: sayings[at] })
@@ -55,6 +55,20 @@ test "a seed always grows the same face, and another seed grows another" {
 test "a word can be as wide as the largest plate, and no wider" {
   expect grown_from(recipe_for(["z".repeat(40)])).plate.columns == 40
   expect grow(recipe_for(["z".repeat(41)])) is none
+}
+
+test "a household with every line and name that's allowed reads right all day" {
+  set_time_limit(120s)
+  var recipe = recipe_for(List.filled_by(60, minute => "{minute} past [hour]"), shape: :heart)
+  recipe.wording.spans =
+    List.filled_by(48, at => Span { from: at * 30, until: at * 30 + 20, saying: "[time] job{at}" })
+  recipe.names = List.filled_by(12, at => Name("Grandchild {at}"))
+  face = grown_from(recipe).face
+  for minute in 0..1440 {
+    hour = examples.english_hours[minute / 60 % 12].upper_ascii()
+    job = if minute % 30 < 20 { " JOB{minute / 30}" } else { "" }
+    expect read_aloud(face, minute) == "{minute % 60} PAST {hour}{job}"
+  }
 }
 
 // These overlap and contain each other in many ways.

@@ -42,10 +42,10 @@ pub proof fn no_two_share_a_letter(face: Face, minute: Int, row: Int, column: In
   }
 }
 
-pub proof fn a_dark_letter_parts_them(face: Face, minute: Int, second: Int) {
-  require 0 <= minute < face.day.size and 1 <= second < face.lit[minute].size
+pub proof fn a_dark_letter_parts_them(face: Face, minute: Int, first: Int, second: Int) {
+  require 0 <= minute < face.day.size and 0 <= first < second < face.lit[minute].size
 
-  spec left = face.lit[minute][second - 1]
+  spec left = face.lit[minute][first]
   spec right = face.lit[minute][second]
   claim if left.row == right.row {
     any column in left.column + left.size..Int(right.column) {
@@ -58,4 +58,14 @@ pub proof fn a_dark_letter_parts_them(face: Face, minute: Int, second: Int) {
 pub proof fn a_name_stays_dark(face: Face, minute: Int, row: Int, column: Int) {
   require 0 <= minute < face.day.size
   claim not (face.is_in_name(row, column) and face.is_lit(minute, row, column))
+}
+
+pub proof fn each_name_is_there(face: Face, name: Int, at: Int) {
+  require 0 <= name < face.names.size and 0 <= at < face.names[name].size
+
+  spec run = face.hidden[name]
+  spec row = Int(run.row) + if run.is_down { at } else { 0 }
+  spec column = Int(run.column) + if run.is_down { 0 } else { at }
+  claim face.grid.letter_at(row, column) == some(face.names[name][at])
+  claim face.is_in_name(row, column)
 }
