@@ -14,6 +14,7 @@ test "the figures are those worked out by hand, and a word can be pressed to lig
   expect tab.is_visible("37 phrases in 81 letters")
   expect tab.texts(css(".bar dd"))[..2] == ["{3 * 51 + 12 * 13 + 7}", "{51 + 13 + 4}"]
   expect tab.is_visible("ISH 13")
+  expect (tab.attribute(css(".bar:nth-child(2)"), "style") else "").contains("21.5")
 
   // The last figure is the number of cells that are under the words' bands.
   [lefts, tops, widths] = ["x", "y", "width"].map(

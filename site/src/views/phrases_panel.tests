@@ -116,3 +116,17 @@ test "an example replaces another at once, but asks before it replaces a person'
   tab.click("Replace")
   expect tab.is_visible("There are none yet. When is teatime?")
 }
+
+test "hourly phrases can be changed, and removed down to the last" {
+  tab = open_at(9, 0)
+  tab.click("Start from an example")
+  tab.click("No hurry")
+  tab.click("Change gone [hour]")
+  tab.type("What you say", "after [hour]")
+  tab.click("Save")
+  tab.click("Remove not yet [next]")
+  expect tab.is_visible("Remove after [hour]")
+  tab.click("Remove [next] ish")
+  expect tab.texts(css("#hourly .plain")) == [":10", "after [hour]"]
+  expect not tab.is_visible("Remove after [hour]")
+}

@@ -1,5 +1,5 @@
 import test_tabs { css }
-import ../helpers { add_span, drawn, let_it_grow, open_at }
+import ../helpers { add_span, attributes, drawn, let_it_grow, open_at }
 import ../rules/lettering
 
 with test_tabs
@@ -39,4 +39,20 @@ test "letters that can't be cut are named, and the plan has their phrase" {
   expect tab.has_text(css(".alert"), "The stencil alphabet has no А Й Ч.")
   tab.click("Download the lighting plan")
   expect tab.downloads()[0].text().contains("\n10:00,ЧАЙ,R")
+}
+
+test "the picture that's printed has the same cuts as the file, in a shape that isn't square" {
+  tab = open_at(9, 0)
+  for button in ["Shape & names", "Wide", "Stencil", "Mirror it, to cut from the back"] {
+    tab.click(button)
+  }
+
+  let_it_grow(tab)
+  tab.type("Width", "870")
+  expect tab.texts(css("#measures")) == ["870 by 520.0 mm, with a letter every 50.0 mm"]
+  expect tab.attribute(css(".sheet > g"), "transform") == "translate(1600 0) scale(-1 1)"
+  tab.click("Download the stencil")
+  file = tab.downloads()[0].text()
+  cuts = file.split_text(" d=\"").list()[1..].map(rest => "{rest.cut('"').0}")
+  expect attributes(tab, ".sheet > g", "path", "d") == cuts
 }
