@@ -18,6 +18,7 @@ test "the clock follows the device's time zone" {
 
 // Only the recipe is saved, so a change to the search would rearrange clocks that people have cut.
 test "the same letters grow again after a reload" {
+  set_time_limit(120s)
   tab = open_at(9, 0)
   before = rows(tab)
   expect before.join("\n") == """

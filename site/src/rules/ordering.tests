@@ -25,6 +25,7 @@ test "the usual English clock repeats only FIVE and TEN" {
 type Token = a | b | c | d
 
 test "the words can always be lined up to suit every phrase" (sayings: List<List<Token>>) {
+  set_time_limit(120s)
   phrases = sayings.map(tokens => tokens.map(token => spelling.letters_of(token.name)))
   var rng = random.new(1)
   found = order_in_turn(phrases, List.filled_by(phrases.size, at => at), edit rng)

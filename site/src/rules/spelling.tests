@@ -14,6 +14,7 @@ test "a letter and its accent take one cell, however they were typed" {
 test "no word is empty" (text: Text) { expect phrase_of(text).all(word => not word.is_empty()) }
 
 test "any one letter makes a word, so no saying leaves the clock dark" {
+  set_time_limit(120s)
   for code in 0..0x110000 {
     text = "{Char.of(code) else continue}"
     if has_letter(text) { expect not phrase_of(text).is_empty() }

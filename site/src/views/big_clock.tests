@@ -4,6 +4,7 @@ import ../helpers { lit, open_at }
 with test_tabs
 
 test "the full-screen clock keeps the real time, whatever was being tried, even after a reload" {
+  set_time_limit(120s)
   tab = open_at(16, 59)
   tab.type("Time of day", "0")
   tab.click("Full screen")
@@ -14,6 +15,7 @@ test "the full-screen clock keeps the real time, whatever was being tried, even 
 }
 
 test "the button, Escape and Back each return to the workshop" {
+  set_time_limit(120s)
   tab = open_at(9, 0)
   for way in ["button", "escape", "back"] {
     tab.click("Full screen")

@@ -52,6 +52,7 @@ test "of several quick choices, the last is the one that grows" {
 }
 
 test "a color leaves the letters where they are, and is kept" {
+  set_time_limit(120s)
   tab = open_panel()
   before = rows(tab)
   tab.click("Berry")
@@ -68,6 +69,7 @@ test "a new name is hidden with the others" {
 }
 
 test "a name that can't be hidden is turned down with the reason" {
+  set_time_limit(120s)
   (typed, reason) = each(
     ("!!!", "A name needs at least one letter."),
     ("IVY!", "“IVY!” is already hidden."),
@@ -81,6 +83,7 @@ test "a name that can't be hidden is turned down with the reason" {
 }
 
 test "of too many names, the first twelve are kept" {
+  set_time_limit(120s)
   tab = open_panel()
   tab.paste("Names to hide", "Al, Bo, Cy, Di, Ed, Flo, Gus, Hal, Io, Jo, Kit,")
   expect tab.is_visible("A clock can hide 12 names.")

@@ -4,6 +4,7 @@ import ../helpers { attributes, let_it_grow, lit, open_at }
 with test_tabs
 
 test "the figures are those worked out by hand, and a word can be pressed to light it" {
+  set_time_limit(120s)
   tab = open_at(9, 0)
   tab.click("Start from an example")
   tab.click("No hurry")

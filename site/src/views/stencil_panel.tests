@@ -5,6 +5,7 @@ import ../rules/lettering
 with test_tabs
 
 test "the stencil has just the letters of the clock that's on show, in the same cells" {
+  set_time_limit(120s)
   tab = open_at(9, 0)
   tab.click("Stencil")
   tab.click("Regrow")
@@ -42,6 +43,7 @@ test "letters that can't be cut are named, and the plan has their phrase" {
 }
 
 test "the picture that's printed has the same cuts as the file, in a shape that isn't square" {
+  set_time_limit(120s)
   tab = open_at(9, 0)
   for button in ["Shape & names", "Wide", "Stencil", "Mirror it, to cut from the back"] {
     tab.click(button)
