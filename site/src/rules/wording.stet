@@ -40,7 +40,11 @@ pub Wording is Json
 // The line of a Wording that speaks at some minute, by its position in its list.
 pub type Speaker = span(Int) | hourly(Int)
 
-pub fn Span.length(self) -> Int { (@until - @from).floor_mod(minutes_in_day) }
+pub fn Span.length(self) -> Int {
+  claim 0 < result < minutes_in_day and (@from + result) % minutes_in_day == @until
+
+  (@until - @from).floor_mod(minutes_in_day)
+}
 
 pub fn Span.covers(self, minute: Minute) -> Bool {
   claim result == ((minute - @from).floor_mod(minutes_in_day) < @length())
@@ -49,7 +53,11 @@ pub fn Span.covers(self, minute: Minute) -> Bool {
 }
 
 // How many minutes ago this phrase last began.
-fn Hourly.age(self, minute: Minute) -> Int { (minute - @from).floor_mod(60) }
+fn Hourly.age(self, minute: Minute) -> Int {
+  claim 0 <= result < 60 and (minute - result).floor_mod(60) == @from
+
+  (minute - @from).floor_mod(60)
+}
 
 // The shortest span that covers the minute speaks. Where there's none, an hourly phrase does.
 pub fn Wording.speaker_at(self, minute: Minute) -> Speaker {
@@ -58,6 +66,13 @@ pub fn Wording.speaker_at(self, minute: Minute) -> Speaker {
       if other.covers(minute) { @spans[at].length() <= other.length() }
     }
     :hourly(at) => at == @hourly_at(minute) and every span in @spans { not span.covers(minute) }
+  }
+
+  // A tie goes to the one that's listed first.
+  claim if result is :span(at) {
+    every earlier in 0..at {
+      if @spans[earlier].covers(minute) { @spans[at].length() < @spans[earlier].length() }
+    }
   }
 
   var shortest: Int? = none
@@ -74,6 +89,7 @@ pub fn Wording.speaker_at(self, minute: Minute) -> Speaker {
 fn Wording.hourly_at(self, minute: Minute) -> Int {
   claim 0 <= result < @hourly.size
   claim every other in @hourly { @hourly[result].age(minute) <= other.age(minute) }
+  claim every earlier in 0..result { @hourly[earlier].from != @hourly[result].from }
 
   var latest = 0
   for at, line in @hourly {
@@ -85,10 +101,34 @@ fn Wording.hourly_at(self, minute: Minute) -> Int {
 
 // What's said at this minute, with its blanks filled in.
 pub fn Wording.text_at(self, minute: Minute) -> Text {
+  spec usual = @hourly[@hourly_at(minute)]
+  spec this_hour = minute / 60
+  spec hour_it_began = if usual.from <= minute % 60 { this_hour } else { (this_hour + 23) % 24 }
+  spec usual_text = @said_in_hour(usual.saying, hour_it_began)
+  claim result == match @speaker_at(minute) {
+    :hourly(_) => usual_text
+    :span(at) => @said_in_hour(@spans[at].saying, this_hour).replace("[time]", usual_text)
+  }
+
   match @speaker_at(minute) {
     :hourly(_) => @usual_text_at(minute)
     :span(at) => @filled_in(@spans[at].saying, minute)
   }
+}
+
+spec fn Wording.said_in_hour(self, saying: Str, hour: Int) -> Text {
+  require 0 <= hour < 24
+
+  saying.replace("[hour]", @hour_names[hour % 12]).replace("[next]", @hour_names[(hour + 1) % 12])
+}
+
+// Outside the special times, the words only change as a phrase begins. So they never jump an hour
+// ahead just because the hour, or the day, has turned.
+pub proof fn an_hourly_phrase_keeps_its_words(wording: Wording, minute: Minute, next: Minute) {
+  require next == (minute + 1) % minutes_in_day
+  require every span in wording.spans { not span.covers(minute) and not span.covers(next) }
+  require every line in wording.hourly { line.from != next % 60 }
+  claim wording.text_at(next) == wording.text_at(minute)
 }
 
 pub fn Wording.filled_in(self, saying: Str, minute: Minute) -> Text {
