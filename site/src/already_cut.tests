@@ -71,3 +71,19 @@ test "a design that the first version saved grows the same face" with test_tabs 
   let_it_grow(tab)
   expect picture_on(tab, clock.picture) == clock.picture
 }
+
+// The links above only meet a few sizes, and one cell more or less on any plate changes the search.
+test "every plate has the cells that it had in the first version" {
+  set_time_limit(120s)
+  plates = Shape.all.flat_map(shape => List.filled_by(38, at => shape.plate(at + 3)))
+  pictures = plates.map(plate => {
+    rows = List.filled_by(plate.rows, row => {
+      List.filled_by(plate.columns, column => if plate.has_cell(row, column) { "#" } else { "." })
+    })
+
+    rows.map(row => row.join("")).join("\n")
+  })
+
+  expect codec.hex(sha256.sha256(pictures.join("\n\n")))
+    == "e3da0290a12e55cbfba0469c95d0fca8d28327707ec035dacabd970b1097fcc4"
+}

@@ -70,11 +70,14 @@ pub fn encloses(polygon: [Point], spot: Point) -> Bool {
   for at, a in polygon {
     b = polygon[(at + 1) % polygon.size]
     if (a.y > spot.y) == (b.y > spot.y) { continue }
-    if spot.x < a.toward(b, (spot.y - a.y) / (b.y - a.y)).x { is_inside = not is_inside }
+    if spot.x < crossing(a, b, spot.y).x { is_inside = not is_inside }
   }
 
   is_inside
 }
+
+// Where the line through two points reaches a height.
+pub fn crossing(a: Point, b: Point, y: F64) -> Point { a.toward(b, (y - a.y) / (b.y - a.y)) }
 
 // The `d` attribute of an SVG path.
 pub fn path_of(polygon: [Point]) -> Text {

@@ -22,7 +22,31 @@ pub data Recipe { wording: Wording, shape: Shape, names: List<Name>, seed: u32 }
 
 pub Recipe is Json
 
-pub data Grown { face: Face, plate: Plate }
+pub type Grown { pub readonly face: Face, pub readonly plate: Plate }
+  claim fills(@face.grid, @plate)
+
+// Returns none if the face has a letter that's off the plate, or leaves one of its cells empty.
+pub fn Grown.of(take face: Face, take plate: Plate) -> Grown? {
+  claim (result is not none) == fills(face.grid, plate)
+  claim if result is some(grown) {
+    identical(grown.face, face) and identical(grown.plate, plate)
+  }
+
+  if not fills(face.grid, plate) { return none }
+  Grown { face, plate }
+}
+
+fn fills(grid: Grid, plate: Plate) -> Bool {
+  if grid.rows.size != plate.rows { return false }
+  for row, cells in grid.rows {
+    if cells.size != plate.columns { return false }
+    for column, cell in cells {
+      if (cell is not none) != plate.has_cell(row, column) { return false }
+    }
+  }
+
+  true
+}
 
 // A plate, and the places on it of the words and then the names.
 data Fit { plate: Plate, runs: List<Run> }
@@ -32,16 +56,23 @@ pub fn grow(recipe: Recipe) -> Grown? {
   claim if result is some(grown) {
     grown.face.day == recipe.wording.day()
       and grown.face.names == recipe.names.map(name => spelling.letters_of(name))
+      and is_plate_of(recipe.shape, grown.plate)
   }
 
   day = recipe.wording.day()
   names = recipe.names.map(name => spelling.letters_of(name))
   (layout, plate) = try propose(day, names, recipe.shape, recipe.seed)
   face = Face.of(layout, day, names) else panic("the search proposed a face that breaks the rules")
-  Grown { face, plate }
+  Grown.of(face, plate) else panic("the search proposed a face that doesn't match its plate")
+}
+
+spec fn is_plate_of(shape: Shape, plate: Plate) -> Bool {
+  3 <= plate.columns <= 40 and identical(plate, shape.plate(plate.columns))
 }
 
 fn propose(day: [Phrase], names: [Word], shape: Shape, seed: u32) -> (Layout, Plate)? {
+  claim if result is some((_, plate)) { is_plate_of(shape, plate) }
+
   var rng = random.new(seed)
   var phrases = Map<Phrase, Int>()
   numbers = day.map(phrase => number_for(phrase, edit phrases))
@@ -83,6 +114,8 @@ fn pieces_of(order: Order, names: [Word]) -> List<Piece> {
 // Widens the plate until a short search fits everything, and then narrows it for as long as a full
 // search still can.
 fn smallest_fit(pieces: [Piece], shape: Shape, edit rng: Rng) -> Fit? {
+  claim if result is some(fit) { is_plate_of(shape, fit.plate) }
+
   var plan = Plan(pieces, edit rng)
   var best: Fit? = none
   for columns in fewest_columns..=most_columns {
@@ -98,6 +131,8 @@ fn smallest_fit(pieces: [Piece], shape: Shape, edit rng: Rng) -> Fit? {
 }
 
 fn fit_on(take plate: Plate, pieces: [Piece], work: Int, edit plan: Plan, edit rng: Rng) -> Fit? {
+  claim if result is some(fit) { identical(fit.plate, plate) }
+
   if pieces.any(piece => piece.codes.size > max(plate.columns, plate.rows)) { return none }
   board = Board(plate)
   tries = min(work / (pieces.size * board.size()), most_tries_per_piece * pieces.size)

@@ -1,6 +1,7 @@
 // The brief's rules, in terms of what someone sees: which letters are in the cells, and which cells
 // are lit. Each is proved for every Face and every minute.
 import ./face { Face }
+import ./grow { Grown }
 
 pub proof fn the_lit_words_spell_the_phrase(face: Face, minute: Int) {
   require 0 <= minute < face.day.size
@@ -68,4 +69,11 @@ pub proof fn each_name_is_there(face: Face, name: Int, at: Int) {
   spec column = Int(run.column) + if run.is_down { 0 } else { at }
   claim face.grid.letter_at(row, column) == some(face.names[name][at])
   claim face.is_in_name(row, column)
+}
+
+// Every word and name is made of these letters, so none of them can be missing from the stencil.
+pub proof fn the_letters_are_just_the_plates_cells(grown: Grown, row: Int, column: Int) {
+  spec plate = grown.plate
+  claim (grown.face.grid.letter_at(row, column) is not none)
+    == (0 <= row < plate.rows and 0 <= column < plate.columns and plate.has_cell(row, column))
 }

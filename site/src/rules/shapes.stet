@@ -5,6 +5,9 @@ import ./drawing { Point, Step }
 // A cell's width and height, in the units of every drawing.
 pub const pitch = 100
 
+// How far the plate should reach past each of its cells.
+const spare = 8
+
 // `height` is a percentage of the width, and `border` is how far the plate reaches past the grid.
 pub table Shape | title: Str | height: Int | border: Int {
   square        | "Square"   | 100         | 70
@@ -21,6 +24,8 @@ pub Shape is Json
 pub data Plate { columns: Int, rows: Int, border: Int, outline: List<Point> }
 
 pub fn Shape.plate(self, columns: Int) -> Plate {
+  claim result.columns == columns
+
   rows = max(1, (columns * @height + 50) / 100)
   bare = Plate { columns, rows, border: @border, outline: [] }
   outline = drawing.follow(@steps()).map(corner => Point {
@@ -28,7 +33,33 @@ pub fn Shape.plate(self, columns: Int) -> Plate {
     y: corner.y / F64(@height) * F64(bare.height()) - F64(@border),
   })
 
-  Plate { ..bare, outline }
+  Plate { ..bare, outline: Plate { ..bare, outline }.blunted_outline() }
+}
+
+// A notch, such as the one beside the chimney, can dip into a cell between the points that
+// `has_cell` tries. This fills it in to just below the top ones, which leaves the cells as they
+// are.
+fn Plate.blunted_outline(self) -> List<Point> {
+  var edge = List<Point>()
+  for at, corner in @outline {
+    neighbors = [at - 1, at + 1].map(other => @outline[other.floor_mod(@outline.size)])
+    is_dip = neighbors.all(other => other.y <= corner.y)
+    row = cell_holding(corner.y + F64(spare - 1))
+    columns = [-spare, spare].map(shift => cell_holding(corner.x + F64(shift)))
+    if is_dip and columns.any(column => @has_cell(row, column)) {
+      level = F64(row * pitch - spare + 1)
+      uphill = neighbors.filter(other => other.y < corner.y)
+      edge.extend(uphill.map(other => drawing.crossing(corner, other, level)))
+    } else {
+      edge.push(corner)
+    }
+  }
+
+  edge
+}
+
+fn cell_holding(length: F64) -> Int {
+  (length / F64(pitch)).floor().to_int() else panic("an outline is finite")
 }
 
 pub fn Plate.width(self) -> Int { @columns * pitch + 2 * @border }
@@ -38,7 +69,7 @@ pub fn Plate.view_box(self) -> Text { "{-@border} {-@border} {@width()} {@height
 // A cell is used only if it's on the plate with a little to spare, so that no letter is cut close
 // to the edge.
 pub fn Plate.has_cell(self, row: Int, column: Int) -> Bool {
-  offsets = [-8, pitch / 2, pitch + 8]
+  offsets = [-spare, pitch / 2, pitch + spare]
   offsets.all(down => offsets.all(across => {
     drawing.encloses(@outline, drawing.point(column * pitch + across, row * pitch + down))
   }))

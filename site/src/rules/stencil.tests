@@ -9,7 +9,11 @@ fn tiny() -> Grown {
   lit.push([Run { row: 0, column: 1, size: 2 }])
   day.push(spelling.phrase_of("it"))
   face = Face.of(Layout { grid, lit, hidden: [] }, day, []) else panic("it keeps the rules")
-  Grown { face, plate: Shape.wide.plate(3) }
+
+  // The plate narrows to a point, so that its second row has only the middle cell.
+  corners = [(-70, -70), (370, -70), (370, 110), (150, 270), (-70, 110)]
+  outline = corners.map(((x, y)) => drawing.point(x, y))
+  Grown.of(face, Plate { ..Shape.wide.plate(3), outline }) else panic("it fills the plate")
 }
 
 expect plain_letters(tiny().face) == ["Ж"]
