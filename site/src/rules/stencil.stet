@@ -1,4 +1,5 @@
 // The files for building a real clock: a stencil of its face, and a plan of which letters to light.
+import csv
 import markup
 import ./drawing
 import ./face { Face, Grid, Run }
@@ -63,18 +64,18 @@ pub fn plain_letters(face: Face) -> List<Letter> {
   letters.filter(letter => lettering.holes(letter, 0, 0) is none).sorted()
 }
 
-// A CSV file with a line for each change of phrase. No letter is a comma or a quote, so nothing in
-// it needs quoting.
+// A CSV file with a line for each change of phrase.
 pub fn lighting_plan(face: Face) -> Text {
-  var plan = "from,phrase,letters\n"
+  var plan = csv.Writer.for_people(',', line_ending: :lf)
+  plan.write_row(["from", "phrase", "letters"])
   for minute, runs in face.lit {
     if minute > 0 and runs == face.lit[minute - 1] { continue }
     from = "{(minute / 60).zero_pad(2)}:{(minute % 60).zero_pad(2)}"
     cells = runs.map(run => place_of(run, face.grid)).join(" ")
-    plan.add("{from},{spelling.text_of(face.day[minute])},{cells}\n")
+    plan.write_row([from, spelling.text_of(face.day[minute]), cells])
   }
 
-  plan
+  plan.take_text()
 }
 
 // This counts only what can be seen, and not the cells that the shape leaves out.

@@ -1,5 +1,9 @@
+import ./by_hand { day_of, day_wired_from }
+import ./examples { Example }
 import ./face { Grid, Layout, Run }
+import ./grow { Recipe }
 import ./shapes { Shape }
+import ./wording { Span, Wording }
 
 // It says "hi Ж" for 61 minutes, and then "it".
 fn tiny() -> Grown {
@@ -41,4 +45,35 @@ test "a mirrored outline is flipped about the middle of the plate" {
 test "an empty row under a roof isn't counted" {
   grid = Grid { rows: [[none, none], ["A", "B"]] }
   expect place_of(Run { row: 1, column: 1, size: 1 }, grid) == "R1L2-L2"
+}
+
+fn face_of(take wording: Wording, shape: Shape) -> Face {
+  grow.grow(Recipe { wording, shape, names: ["Zoë", "Al"], seed: 7 })?.face else panic("it fits")
+}
+
+test "every example, wired from its plan, says the right thing all day in every shape" {
+  set_time_limit(120s)
+  wording = each(Example.all).wording()
+  face = face_of(wording, each(Shape.all))
+  expect day_wired_from(lighting_plan(face), face.grid) == day_of(wording)
+}
+
+test "the faces in that test have a word past a heart's notch, and a house's top row empty" {
+  set_time_limit(120s)
+  heart = face_of(Example.teatime.wording(), :heart)
+  expect heart.lit.flat_map(runs => runs).any(run => {
+    before = heart.grid.rows[run.row][..run.column]
+    before.map(cell => if cell is none { "." } else { "#" }).join("").contains("#.")
+  })
+
+  expect face_of(Example.teatime.wording(), :house).grid.rows[0].all(cell => cell is none)
+}
+
+// Each of these letters joins the character before it, and shares its cell.
+test "a cell with a comma or a quote in it doesn't break the plan's columns" {
+  set_time_limit(120s)
+  spans: List<Span> = [Span { from: 60, until: 90, saying: each("tea,ำ now", "\"ﾞ tea") }]
+  wording = Wording { ..Example.vague.wording(), spans }
+  face = face_of(wording, :square)
+  expect day_wired_from(lighting_plan(face), face.grid) == day_of(wording)
 }
