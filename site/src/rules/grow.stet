@@ -59,6 +59,8 @@ pub fn grow(recipe: Recipe) -> Grown? {
       and is_plate_of(recipe.shape, grown.plate)
   }
 
+  tested claim if has_ample_room(recipe) { result is not none }
+
   day = recipe.wording.day()
   names = recipe.names.map(name => spelling.letters_of(name))
   (layout, plate) = try propose(day, names, recipe.shape, recipe.seed)
@@ -68,6 +70,16 @@ pub fn grow(recipe: Recipe) -> Grown? {
 
 spec fn is_plate_of(shape: Shape, plate: Plate) -> Bool {
   3 <= plate.columns <= 40 and identical(plate, shape.plate(plate.columns))
+}
+
+// With no search at all, a face could list every phrase's first word, then every second word, and
+// so on. This says that such a list, with the names, would take about half of any largest plate.
+spec fn has_ample_room(recipe: Recipe) -> Bool {
+  day = recipe.wording.day()
+  listed = Set.of(day.flat_map(phrase => List.filled_by(phrase.size, at => (at, phrase[at]))))
+  sizes = listed.keys().map(((_, word)) => word.size)
+    + recipe.names.map(name => spelling.letters_of(name).size)
+  sizes.all(size => size <= 16) and sizes.sum(size => size + 1) <= 450
 }
 
 fn propose(day: [Phrase], names: [Word], shape: Shape, seed: u32) -> (Layout, Plate)? {

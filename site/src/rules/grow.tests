@@ -1,5 +1,7 @@
+import ./by_hand { day_of, day_wired_from }
 import ./examples { Example }
-import ./wording { Hourly, Span }
+import ./stencil
+import ./wording { Hourly, Minute, MinutePast, Span }
 
 fn recipe_for(sayings: [Text], shape: Shape = :square, seed: u32 = 1) -> Recipe {
   hourly = List.filled_by(sayings.size, at => Hourly { from: at, saying: sayings[at] })
@@ -94,6 +96,16 @@ test "a household with every line and name that's allowed reads right all day" {
   }
 }
 
+test "a few words in many clashing orders still fit, with only just ample room" {
+  set_time_limit(120s)
+  (shape, words_in_phrase, letters_in_word) = each((Shape.wide, 12, 4), (Shape.heart, 3, 16))
+  var rng = random.new(1)
+  words = ["a", "b", "c", "d", "e", "f", "g"].map(letter => letter.repeat(letters_in_word))
+  sayings =
+    List.filled_by(60, _ => List.filled_by(words_in_phrase, _ => words[rng.below(7)]).join(" "))
+  expect grow(recipe_for(sayings, shape: shape)) is not none
+}
+
 // These overlap and contain each other in many ways.
 type Token = a | an | on | no | one | anon | noon | neon
 
@@ -114,4 +126,91 @@ test "any small household gets a face that reads right" (
   (layout, _) = propose(day, names, shape, seed) else panic("it didn't fit")
   face = Face.of(layout, day, names) else panic("the layout was refused")
   for minute, phrase in day { expect read_aloud(face, minute) == spelling.text_of(phrase) }
+}
+
+// Words that overlap, long ones, other alphabets, punctuation and the blanks.
+table Part | text: Str {
+  a        | "a"
+  tea      | "tea"
+  eat      | "EAT!"
+  teatime  | "teatime"
+  one      | "one"
+  gone     | "gone"
+  clock    | "o'clock"
+  compound | "twenty-five"
+  longest  | "Kaffeeklatschung"
+  accented | "café"
+  doubled  | "Straße"
+  russian  | "чай,"
+  digits   | "4 & 20"
+  hour     | "[hour]"
+  joined   | "[hour]ish"
+  next     | "[next]"
+  time     | "[time]"
+}
+
+type Parts = List<Part> where 1 <= it.size <= 3
+
+table Person  | text: Str {
+  initial     | "J"
+  short       | "Al"
+  like_a_word | "Tea"
+  accented    | "Zoë"
+  spaced      | "Mary Jo"
+  russian     | "Женя"
+  longest     | "Wolfeschlegelste"
+}
+
+data Household {
+  hourly: List<(MinutePast, Parts)>,
+  spans: List<(Minute, Minute, Parts)>,
+  renamed_hours: List<(u8, Person)>,
+  names: List<Person>,
+} where 1 <= hourly.size <= 8 and spans.size <= 8 and renamed_hours.size <= 3 and names.size <= 12
+
+// The editor refuses [time] in an hourly phrase, and a span that ends as it starts.
+fn Household.wording(self) -> Wording {
+  var hour_names = examples.english_hours
+  for (hour, person) in @renamed_hours { hour_names[hour % 12] = person.text }
+
+  hourly = @hourly.map(((from, parts)) => {
+    Hourly { from, saying: saying_of(parts).replace("[time]", "time") }
+  })
+
+  spans = @spans
+    .filter(((from, until, _)) => from != until)
+    .map(((from, until, parts)) => Span { from, until, saying: saying_of(parts) })
+  Wording { hourly, spans, hour_names }
+}
+
+fn saying_of(parts: [Part]) -> Text { parts.map(part => part.text).join(" ") }
+
+// Looks along each row and down each column, at the letters that no minute lights.
+fn hides(face: Face, name: Str) -> Bool {
+  var rows = face.grid.rows.map(cells => cells.map(cell => cell else " "))
+  for run in Set.of(face.lit.flat_map(runs => runs)) {
+    for at in 0..run.size { rows[run.row][run.column + at] = " " }
+  }
+
+  columns = List.filled_by(rows[0].size, column => rows.map(cells => cells[column]))
+  (rows + columns).any(line => line.join("").contains(spelling.letters_of(name).join("")))
+}
+
+test "any household with special times, blanks and names gets a clock that's right all day" (
+  household: Household,
+  shape: Shape,
+  seed: u32,
+) {
+  set_time_limit(120s)
+  (wording, names) = (household.wording(), household.names.map(person => Name(person.text)))
+  face = grown_from(Recipe { wording, shape, names, seed }).face
+  day = day_of(wording)
+  for minute, phrase in day {
+    is_unchanged =
+      minute > 0 and phrase == day[minute - 1] and face.lit[minute] == face.lit[minute - 1]
+    expect is_unchanged or read_aloud(face, minute) == spelling.text_of(phrase)
+  }
+
+  expect day_wired_from(stencil.lighting_plan(face), face.grid) == day
+  expect names.filter(name => not hides(face, name)) == []
 }
