@@ -1,5 +1,5 @@
 #!/usr/bin/env node
-// Reads the clock from screenshots, without asking which cells are marked as lit.
+// Reads the clock and its printout from screenshots, without asking which cells are marked as lit.
 // To run just this: stet build && SITE=site/tmp/site test/looks.mjs
 import assert from "node:assert/strict";
 import { readFileSync } from "node:fs";
@@ -74,6 +74,29 @@ async function expectPhrase(page, where, frame, margin = distinct) {
   assert.ok(ranked.at(-1) >= faint, `${where}: a dark letter can't be seen at all`);
 }
 
+async function expectOneSheet(page, where) {
+  for (const [paperWidth, paperHeight] of [[8.27, 11.69], [8.5, 11]]) {
+    for (const landscape of [false, true]) {
+      const { data } = await page.send("Page.printToPDF", { paperWidth, paperHeight, landscape });
+      const sheets = atob(data).match(/\/Type\s*\/Page\b/g).length;
+      assert.equal(sheets, 1, `${where}: it takes ${sheets} sheets of paper`);
+    }
+  }
+}
+
+// Light has to pass through every letter of a printed mask, and through nothing else.
+async function expectMask(page, where) {
+  const [[plate], holes] = await look(page, ".sheet path:first-child", ".sheet path + path");
+  assert.equal(holes.length, everyLetter.length, `${where}: letters are missing`);
+  assert.equal(plate, 0, `${where}: the plate isn't black`);
+  assert.ok(Math.min(...holes) > 0.9, `${where}: a letter isn't white`);
+}
+
+function emulate(page, media, scheme) {
+  const features = [{ name: "prefers-color-scheme", value: scheme }];
+  return page.send("Emulation.setEmulatedMedia", { media, features });
+}
+
 await withPage(link, time, async (page) => {
   await expectPhrase(page, "A shared clock", ".big-clock");
   await page.click("Edit a copy");
@@ -87,13 +110,29 @@ await withPage(link, time, async (page) => {
 
     await page.click("Phrases");
     await expectPhrase(page, `${color}, Phrases`, ".wall");
-    await page.send("Emulation.setEmulatedMedia", {
-      features: [{ name: "prefers-color-scheme", value: "dark" }],
-    });
+    await emulate(page, "screen", "dark");
     await expectPhrase(page, `${color}, in dark mode`, ".wall");
-    await page.send("Emulation.setEmulatedMedia", { features: [] });
+    await emulate(page, "print", "light");
+    await expectPhrase(page, `${color}, printed`, ".wall");
+    await emulate(page, "screen", "light");
     await page.click("Full screen");
     await expectPhrase(page, `${color}, full screen`, ".big-clock");
     await page.click("Back to the workshop");
+  }
+});
+
+await withPage(link, time, async (page) => {
+  await page.click("Edit a copy");
+  await page.click("Stencil");
+  for (const scheme of ["dark", "light"]) {
+    await emulate(page, "print", scheme);
+    await expectMask(page, `The printed stencil, in ${scheme} mode`);
+  }
+
+  await emulate(page, "", "light");
+  for (const shape of ["Tall", "Wide"]) {
+    for (const label of ["Shape & names", shape, "Stencil"]) await page.click(label);
+    await look(page, ".sheet path:first-child");
+    await expectOneSheet(page, `${shape}, the printed stencil`);
   }
 });

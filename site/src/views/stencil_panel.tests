@@ -1,4 +1,4 @@
-import test_tabs { css }
+import test_tabs { becomes_true, css }
 import ../helpers { add_span, attributes, drawn, let_it_grow, open_at }
 import ../rules/lettering
 
@@ -57,4 +57,25 @@ test "the picture that's printed has the same cuts as the file, in a shape that 
   file = tab.downloads()[0].text()
   cuts = file.split_text(" d=\"").list()[1..].map(rest => "{rest.cut('"').0}")
   expect attributes(tab, ".sheet > g", "path", "d") == cuts
+}
+
+test "a printout has only the stencil, which fills the page without running off it" {
+  set_time_limit(120s)
+  tab = open_at(9, 0)
+  tab.click("Stencil")
+
+  // The message that this leaves on the screen mustn't be printed over the letters.
+  tab.click("Copy a link")
+  expect becomes_true(5s, () => tab.screen().contains("Copied."))
+  tab.set_printing(true)
+  expect tab.screen() == "at /\n(The stencil)"
+
+  // These are A4 inside its margins, upright and on its side.
+  for (width, height) in [(718, 1047), (1047, 718)] {
+    tab.resize(width, height)
+    plate = tab.bounding_box(css(".sheet path:first-child"))
+    expect plate.x >= -1.0 and plate.x + plate.width <= F64(width + 1)
+    expect plate.y >= -1.0 and plate.y + plate.height <= F64(height + 1)
+    expect plate.width > 0.9 * 718.0 and (plate.width - plate.height).abs() < 1.0
+  }
 }
