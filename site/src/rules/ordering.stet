@@ -15,12 +15,28 @@ pub data Order {
 
 pub fn Order.letter_count(self) -> Int { @words.sum(word => word.size) }
 
+pub spec fn Order.says(self, phrases: [Phrase]) -> Bool {
+  @phrases.size == phrases.size
+    and every at in 0..phrases.size { picks_out(@phrases[at], @words, phrases[at]) }
+}
+
+pub spec fn picks_out(chain: [Int], words: [Word], phrase: [Word]) -> Bool {
+  chain.size == phrase.size and every at in 0..chain.size {
+    0 <= chain[at] < words.size and words[chain[at]] == phrase[at]
+  }
+}
+
 // The answer depends on which phrases get first pick, so this keeps the best of several shuffles.
 pub fn order(phrases: [Phrase], edit rng: Rng) -> Order {
+  claim result.says(phrases)
+
   attempts = min(most_attempts, words_to_try / max(1, phrases.sum(phrase => phrase.size)))
   var turns = List.filled_by(phrases.size, at => at)
+  prove every at in 0..phrases.size { turns[at] == at and turns.has(at) }
   var best = order_in_turn(phrases, turns, edit rng)
   for attempt in 1..attempts {
+    invariant every at in 0..phrases.size { turns.has(at) }
+
     rng.shuffle(edit turns)
 
     // Long phrases show the most about the order, so half of the time they go first.
@@ -33,9 +49,18 @@ pub fn order(phrases: [Phrase], edit rng: Rng) -> Order {
 }
 
 fn order_in_turn(phrases: [Phrase], turns: [Int], edit rng: Rng) -> Order {
+  proved require every at in 0..phrases.size { turns.has(at) }
+  claim result.says(phrases)
+
   var graph = Graph {}
   var chosen = List.filled(phrases.size, List<Int>())
-  for at in turns { chosen[at] = graph.add_phrase(phrases[at], edit rng) }
+  for turn, at in turns {
+    invariant every done in turns[..turn] {
+      0 <= done < phrases.size and picks_out(chosen[done], graph.words, phrases[done])
+    }
+
+    chosen[at] = graph.add_phrase(phrases[at], edit rng)
+  }
 
   Order { words: graph.words, phrases: chosen }
 }
@@ -49,6 +74,10 @@ type Graph {
 }
 
 fn Graph.add_phrase(edit self, phrase: Phrase, edit rng: Rng) -> List<Int> {
+  claim picks_out(result, @words, phrase)
+  claim @words.size >= old @words.size
+  claim every at in 0..old @words.size { @words[at] == (old @words)[at] }
+
   var chain = List<Int>()
   for at, reused in @best_reuse(phrase, edit rng) {
     word = reused else @add_word(phrase[at])
@@ -59,9 +88,17 @@ fn Graph.add_phrase(edit self, phrase: Phrase, edit rng: Rng) -> List<Int> {
   chain
 }
 
+spec fn Graph.can_reuse(self, reused: [Int?], phrase: [Word]) -> Bool {
+  reused.size == phrase.size and every at in 0..reused.size {
+    if reused[at] is some(word) { 0 <= word < @words.size and @words[word] == phrase[at] }
+  }
+}
+
 // Long words choose first, since they cost the most to repeat. If that leaves any to add, it may be
 // that one took the wrong copy, so a few other orders are tried.
 fn Graph.best_reuse(self, phrase: Phrase, edit rng: Rng) -> List<Int?> {
+  claim @can_reuse(result, phrase)
+
   var turns = List.filled_by(phrase.size, at => at).sorted_by(at => -phrase[at].size)
   var best = @reuse_in_turn(phrase, turns)
   for _ in 0..retries_per_phrase {
@@ -80,6 +117,8 @@ fn letters_to_add(phrase: Phrase, reused: [Int?]) -> Int {
 
 // For each word of the phrase, a copy that it can use without making a cycle, if there is one.
 fn Graph.reuse_in_turn(self, phrase: Phrase, turns: [Int]) -> List<Int?> {
+  claim @can_reuse(result, phrase)
+
   var reused = List<Int?>.filled(phrase.size, none)
 
   // How many places at the start of the phrase, and at its end, each copy is now barred from.
