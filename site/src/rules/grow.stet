@@ -1,7 +1,7 @@
 // Grows a clock from a household's words. The same recipe always grows the same clock.
 import json { Json }
 import random { Rng }
-import ./board { Board }
+import ./board { Board, Code }
 import ./face { Face, Grid, Layout, Run }
 import ./ordering { Order }
 import ./packing { Piece, Plan }
@@ -109,7 +109,7 @@ fn pieces_of(order: Order, names: [Word]) -> List<Piece> {
   var alphabet = Map<Letter, Int>()
   var pieces = List<Piece>()
   for at, word in order.words + names {
-    codes = word.map(letter => 1 + number_for(letter, edit alphabet))
+    codes = word.map(letter => Code(1 + number_for(letter, edit alphabet)))
     pieces.push(Piece { codes, is_name: at >= order.words.size })
   }
 

@@ -1,14 +1,14 @@
 // Looks for a way to fit the words and names on a board. Each takes the first place that suits it,
 // so all that has to be found is a good order for them to take their turns in.
 import random { Rng }
-import ./board { Board }
+import ./board { Board, Code }
 import ./face { Run }
 
 // A letter that's left off the board costs more than the cell that it would have taken.
 const cost_of_stray_letter = 2
 
 pub data Piece {
-  codes: List<Int>,
+  codes: List<Code>,
   // The pieces that come just before this one in some phrase.
   follows: List<Int> = [],
   is_name: Bool = false,

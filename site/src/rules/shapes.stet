@@ -75,6 +75,10 @@ pub fn Plate.has_cell(self, row: Int, column: Int) -> Bool {
   }))
 }
 
+pub spec fn Plate.holds(self, row: Int, column: Int) -> Bool {
+  0 <= row < @rows and 0 <= column < @columns and @has_cell(row, column)
+}
+
 // Each outline fills a box that's 100 wide, and as high as the shape's `height`.
 fn Shape.steps(self) -> List<Step> {
   match self {
