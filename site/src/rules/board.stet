@@ -120,10 +120,12 @@ pub fn Board.run_at(self, start: Int, size: Int, is_down: Bool) -> Run {
   Run { row: u8(start / @stride), column: u8(start % @stride), size: u8(size), is_down }
 }
 
+pub spec fn Board.index_of(self, row: Int, column: Int) -> Int { row * @stride + column }
+
 // What's in a cell. Everywhere off the board is blocked.
 pub spec fn Board.cell(self, row: Int, column: Int) -> Int {
   opaque
-  at = row * @stride + column
+  at = @index_of(row, column)
   if row >= 0 and 0 <= column < @stride and 0 <= at < @cells.size { @cells[at] } else { blocked }
 }
 
@@ -148,18 +150,22 @@ pub spec fn Board.leaves_gap(self, end: Int, next: Int) -> Bool {
     and (gap % @stride == @stride - 1 or (gap < @cells.size and @cells[gap] != blocked))
 }
 
+pub spec fn Board.is_clear_of(self, end: Int, start: Int) -> Bool {
+  any next in 0..=start { @leaves_gap(end, next) }
+}
+
 pub spec fn Board.has_word(self, start: Int, codes: [Code]) -> Bool {
   start + codes.size < @cells.size
     and every at in 0..codes.size { 0 <= start + at and @cells[start + at] == codes[at] }
 }
 
 pub spec fn Board.has_line(self, start: Int, size: Int, is_down: Bool, cell: Int) -> Bool {
-  every at in 0..size {
+  0 <= start and every at in 0..size {
     0 <= @along(start, at, is_down) < @cells.size and @cells[@along(start, at, is_down)] == cell
   }
 }
 
-spec fn Board.along(self, start: Int, at: Int, is_down: Bool) -> Int {
+pub spec fn Board.along(self, start: Int, at: Int, is_down: Bool) -> Int {
   start + at * if is_down { @stride } else { 1 }
 }
 

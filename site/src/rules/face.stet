@@ -73,6 +73,11 @@ pub fn Run.covers(self, row: Int, column: Int) -> Bool {
   @row <= row < @bottom() and @column <= column < @right()
 }
 
+// How far along the run one of its cells is.
+pub spec fn Run.place_of(self, row: Int, column: Int) -> Int {
+  if @is_down { row - @row } else { column - @column }
+}
+
 fn Run.meets(self, other: Run) -> Bool {
   @row < other.bottom()
     and other.row < @bottom()

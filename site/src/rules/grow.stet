@@ -143,6 +143,8 @@ fn smallest_fit(pieces: [Piece], shape: Shape, edit rng: Rng) -> Fit? {
 }
 
 fn fit_on(take plate: Plate, pieces: [Piece], work: Int, edit plan: Plan, edit rng: Rng) -> Fit? {
+  proved require plan.suits(pieces)
+  claim plan.suits(pieces)
   claim if result is some(fit) { identical(fit.plate, plate) }
 
   if pieces.any(piece => piece.codes.size > max(plate.columns, plate.rows)) { return none }

@@ -73,6 +73,7 @@ pub proof fn line_is_in_its_run(
   require board.has_line(start, run.size, run.is_down, cell) and cell != blocked
   require board.is_start_of(start, run) and run.covers(row, column)
   claim board.cell(row, column) == cell
+  claim board.along(start, run.place_of(row, column), run.is_down) == board.index_of(row, column)
 
   if run.is_down {
     prove board.along(start, row - run.row, true) == row * board.stride + column
@@ -94,23 +95,25 @@ pub proof fn later_words_read_after(
   start: Int,
   codes: [Code],
   first: Run,
-  resume: Int,
   next: Int,
   second: Run,
 ) {
-  require board.has_word(start, codes)
+  require board.has_word(start, codes) and board.is_clear_of(start + codes.size, next)
   require board.is_start_of(start, first) and first.size == codes.size and not first.is_down
-  require board.leaves_gap(start + codes.size, resume)
-  require resume <= next and board.is_start_of(next, second)
+  require board.is_start_of(next, second)
   claim board.reads_before(first, second)
 
   prove every at in start..start + codes.size { board.cells[at] == codes[at - start] }
 
   stays_in_row(board, start, codes.size)
-  spec gap = (resume - 1) % board.stride
-  prove resume - 1 == first.row * board.stride + gap
-  prove first.row <= second.row
-  if first.row == second.row {
-    prove first.right() <= gap < second.column and board.cell(first.row, gap) != blocked
+  prove every resume in 0..=next {
+    if board.leaves_gap(start + codes.size, resume) { board.reads_before(first, second) }
+  } by {
+    spec gap = (resume - 1) % board.stride
+    prove resume - 1 == first.row * board.stride + gap
+    prove first.row <= second.row
+    prove if first.row == second.row {
+      first.right() <= gap < second.column and board.cell(first.row, gap) != blocked
+    }
   }
 }
