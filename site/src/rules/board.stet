@@ -22,11 +22,7 @@ pub type Board { stride: Int, cells: List<Int>, pub readonly used: Int = 0 }
 
 pub fn Board.new(plate: Plate) -> Board {
   require 0 <= plate.columns <= 255 and 0 <= plate.rows <= 255
-  claim every row: Int, column: Int {
-    if result.cell(row, column) != blocked { plate.holds(row, column) }
-  } by {
-    new_board_is_on_plate(result, plate)
-  }
+  claim result.is_on(plate) by { new_board_is_on_plate(result, plate) }
 
   stride = plate.columns + 1
   cells = List.filled_by(stride * plate.rows, at => {
@@ -127,6 +123,10 @@ pub spec fn Board.cell(self, row: Int, column: Int) -> Int {
   opaque
   at = @index_of(row, column)
   if row >= 0 and 0 <= column < @stride and 0 <= at < @cells.size { @cells[at] } else { blocked }
+}
+
+pub spec fn Board.is_on(self, plate: Plate) -> Bool {
+  every row: Int, column: Int { @cell(row, column) == blocked or plate.holds(row, column) }
 }
 
 // It differs from the earlier board only in that some free cells have been used.

@@ -28,7 +28,16 @@ pub type Face {
   claim every at in 0..@names.size { @grid.spells(@hidden[at], @names[at]) }
   claim every name in @hidden { is_spare(name, @lit) }
 
+pub spec fn Layout.keeps_the_rules(self, day: [Phrase], names: [Word]) -> Bool {
+  @lit.size == day.size
+    and @hidden.size == names.size
+    and (every minute in 0..day.size { @grid.shows(@lit[minute], day[minute]) })
+    and (every at in 0..names.size { @grid.spells(@hidden[at], names[at]) })
+    and (every name in @hidden { is_spare(name, @lit) })
+}
+
 pub fn Face.of(take layout: Layout, take day: List<Phrase>, take names: List<Word>) -> Face? {
+  claim (result is not none) == layout.keeps_the_rules(day, names)
   claim if result is some(face) { face.day == day and face.names == names }
 
   Layout { grid, lit, hidden } = take layout
@@ -78,14 +87,14 @@ pub spec fn Run.place_of(self, row: Int, column: Int) -> Int {
   if @is_down { row - @row } else { column - @column }
 }
 
-fn Run.meets(self, other: Run) -> Bool {
+pub fn Run.meets(self, other: Run) -> Bool {
   @row < other.bottom()
     and other.row < @bottom()
     and @column < other.right()
     and other.column < @right()
 }
 
-fn Grid.shows(self, runs: [Run], phrase: [Word]) -> Bool {
+pub fn Grid.shows(self, runs: [Run], phrase: [Word]) -> Bool {
   if phrase.is_empty() or runs.size != phrase.size { return false }
   for at, run in runs {
     if run.is_down or not @spells(run, phrase[at]) { return false }
@@ -95,7 +104,7 @@ fn Grid.shows(self, runs: [Run], phrase: [Word]) -> Bool {
   true
 }
 
-fn Grid.spells(self, run: Run, word: [Letter]) -> Bool {
+pub fn Grid.spells(self, run: Run, word: [Letter]) -> Bool {
   if word.is_empty() or run.size != word.size { return false }
   for at, letter in word {
     (down, across) = if run.is_down { (at, 0) } else { (0, at) }
@@ -107,7 +116,7 @@ fn Grid.spells(self, run: Run, word: [Letter]) -> Bool {
 
 // On one row there has to be a letter between the two. A gap in the shape, such as the notch of a
 // heart, doesn't count as one.
-fn Grid.reads_before(self, first: Run, second: Run) -> Bool {
+pub fn Grid.reads_before(self, first: Run, second: Run) -> Bool {
   if first.row != second.row { return first.row < second.row }
   for column in first.right()..Int(second.column) {
     if @letter_at(first.row, column) is not none { return true }
@@ -116,6 +125,6 @@ fn Grid.reads_before(self, first: Run, second: Run) -> Bool {
   false
 }
 
-fn is_spare(name: Run, lit: [List<Run>]) -> Bool {
+pub fn is_spare(name: Run, lit: [List<Run>]) -> Bool {
   lit.all(runs => runs.all(word => not word.meets(name)))
 }

@@ -1,13 +1,15 @@
 // Grows a clock from a household's words. The same recipe always grows the same clock.
 import json { Json }
 import random { Rng }
-import ./board { Board, Code }
-import ./face { Face, Grid, Layout, Run }
-import ./ordering { Order }
-import ./packing { Piece, Plan }
+import ./board { Board, Code, blocked }
+import ./face { Face, Grid, Layout, Run, is_spare }
+import ./ordering { Order, picks_out }
+import ./packing { Piece, Plan, agree, is_packing, is_place_for }
 import ./shapes { Plate, Shape }
 import ./spelling { Letter, Phrase, Word }
 import ./wording { Name, Wording }
+
+part proofs/grow
 
 pub const most_names = 12
 pub const most_columns = 40
@@ -69,6 +71,7 @@ pub fn grow(recipe: Recipe) -> Grown? {
 }
 
 spec fn is_plate_of(shape: Shape, plate: Plate) -> Bool {
+  opaque
   3 <= plate.columns <= 40 and identical(plate, shape.plate(plate.columns))
 }
 
@@ -83,50 +86,102 @@ spec fn has_ample_room(recipe: Recipe) -> Bool {
 }
 
 fn propose(day: [Phrase], names: [Word], shape: Shape, seed: u32) -> (Layout, Plate)? {
-  claim if result is some((_, plate)) { is_plate_of(shape, plate) }
+  require day.all(phrase => not phrase.is_empty() and phrase.all(word => not word.is_empty()))
+  require names.all(name => not name.is_empty())
+
+  // So neither of the checks in `grow` can fail.
+  claim if result is some((layout, plate)) {
+    layout.keeps_the_rules(day, names) and fills(layout.grid, plate) and is_plate_of(shape, plate)
+  }
 
   var rng = random.new(seed)
   var phrases = Map<Phrase, Int>()
-  numbers = day.map(phrase => number_for(phrase, edit phrases))
+  numbers = numbers_for(day, edit phrases)
   order = ordering.order(phrases.keys(), edit rng)
-  Fit { plate, runs } = try smallest_fit(pieces_of(order, names), shape, edit rng)
+  words = order.words + names
+  pieces = pieces_of(order, words)
+  Fit { plate, runs } = try smallest_fit(pieces, shape, edit rng)
+  proof packing_can_be_written(order, words, pieces, runs, plate)
   layout = Layout {
-    grid: write_out(order.words + names, runs, plate, edit rng),
+    grid: write_out(words, runs, plate, edit rng),
     lit: numbers.map(number => order.phrases[number].map(word => runs[word])),
     hidden: runs[order.words.size..],
   }
 
+  prove every minute in 0..day.size {
+    picks_out(order.phrases[numbers[minute]], order.words, day[minute])
+  }
+
+  proof written_layout_keeps_the_rules(layout, day, names, order, numbers, runs, plate)
   (layout, plate)
 }
 
 // Numbers things from zero, in the order that they're first seen.
-fn number_for<T: Key + Copy + Owned>(thing: T, edit numbers: Map<T, Int>) -> Int {
-  next = numbers.size
-  numbers.get_or_insert(thing, next)
+fn numbers_for<T: Key + Copy + Owned>(things: [T], edit numbers: Map<T, Int>) -> List<Int> {
+  proved require is_numbering(numbers)
+  claim is_numbering(numbers)
+  claim every thing, number in old numbers { numbers.get(thing) == number }
+  claim result.size == things.size
+    and every at in 0..things.size { numbers.get(things[at]) == result[at] }
+
+  var found = List<Int>()
+  for at, thing in things {
+    invariant is_numbering(numbers)
+    invariant every known, number in old numbers { numbers.get(known) == number }
+    invariant found.size == at and every done in 0..at { numbers.get(things[done]) == found[done] }
+
+    next = numbers.size
+    found.push(numbers.get_or_insert(thing, next))
+  }
+
+  found
 }
 
-fn pieces_of(order: Order, names: [Word]) -> List<Piece> {
+// `words` has the order's own, and then the names.
+fn pieces_of(order: Order, words: [Word]) -> List<Piece> {
+  claim are_pieces_of(result, order, words)
+
   var alphabet = Map<Letter, Int>()
   var pieces = List<Piece>()
-  for at, word in order.words + names {
-    codes = word.map(letter => Code(1 + number_for(letter, edit alphabet)))
+  for at, word in words {
+    invariant is_numbering(alphabet) and pieces.size == at
+    invariant every done in 0..at {
+      stands_for(pieces[done], words[done], alphabet)
+        and pieces[done].is_name == (done >= order.words.size)
+    }
+
+    codes = numbers_for(word, edit alphabet).map(number => Code(1 + number))
     pieces.push(Piece { codes, is_name: at >= order.words.size })
   }
 
-  for phrase in order.phrases {
+  spec unlinked = pieces
+  for number, phrase in order.phrases {
+    invariant differ_only_in_links(pieces, unlinked)
+    invariant every done in 0..number {
+      are_linked(pieces, order.phrases[done], order.phrases[done].size)
+    }
+
     for at in 1..phrase.size {
+      invariant differ_only_in_links(pieces, unlinked) and are_linked(pieces, phrase, at)
+      invariant every done in 0..number {
+        are_linked(pieces, order.phrases[done], order.phrases[done].size)
+      }
+
       edit follows = pieces[phrase[at]].follows
       if not follows.has(phrase[at - 1]) { follows.push(phrase[at - 1]) }
     }
   }
 
+  prove every at in 0..words.size { stands_for(pieces[at], words[at], alphabet) }
   pieces
 }
 
 // Widens the plate until a short search fits everything, and then narrows it for as long as a full
 // search still can.
 fn smallest_fit(pieces: [Piece], shape: Shape, edit rng: Rng) -> Fit? {
-  claim if result is some(fit) { is_plate_of(shape, fit.plate) }
+  claim if result is some(fit) {
+    is_plate_of(shape, fit.plate) and is_packed_on(fit.plate, fit.runs, pieces)
+  }
 
   var plan = Plan(pieces, edit rng)
   var best: Fit? = none
@@ -145,7 +200,9 @@ fn smallest_fit(pieces: [Piece], shape: Shape, edit rng: Rng) -> Fit? {
 fn fit_on(take plate: Plate, pieces: [Piece], work: Int, edit plan: Plan, edit rng: Rng) -> Fit? {
   proved require plan.suits(pieces)
   claim plan.suits(pieces)
-  claim if result is some(fit) { identical(fit.plate, plate) }
+  claim if result is some(fit) {
+    identical(fit.plate, plate) and is_packed_on(plate, fit.runs, pieces)
+  }
 
   if pieces.any(piece => piece.codes.size > max(plate.columns, plate.rows)) { return none }
   board = Board(plate)
@@ -157,17 +214,35 @@ fn fit_on(take plate: Plate, pieces: [Piece], work: Int, edit plan: Plan, edit r
 // Spare cells borrow their letters from the words, so that they blend in whatever the alphabet.
 // They leave out the vowels, so that they seldom spell anything by chance.
 fn write_out(words: [Word], runs: [Run], plate: Plate, edit rng: Rng) -> Grid {
+  proved require can_be_written(words, runs, plate)
+  claim is_shaped_like(result.rows, plate)
+  claim every at in 0..runs.size { is_written(result.rows, runs[at], words[at], words[at].size) }
+
   spares = words.flat_map(word => word.filter(letter => not "AEIOUY&".contains(letter)))
   var rows = List.filled(plate.rows, List<Letter?>.filled(plate.columns, none))
   for row in 0..plate.rows {
+    invariant is_filled_up_to(rows, plate, row, 0)
+
     for column in 0..plate.columns {
+      invariant is_filled_up_to(rows, plate, row, column)
+
       if plate.has_cell(row, column) { rows[row][column] = rng.choice(spares) else "X" }
     }
   }
 
   for piece, run in runs {
+    invariant is_shaped_like(rows, plate)
+    invariant every done in 0..piece { is_written(rows, runs[done], words[done], words[done].size) }
+
     for at, letter in words[piece] {
+      invariant is_shaped_like(rows, plate) and is_written(rows, run, words[piece], at)
+      invariant every done in 0..piece {
+        is_written(rows, runs[done], words[done], words[done].size)
+      }
+
       (down, across) = if run.is_down { (at, 0) } else { (0, at) }
+      prove run.covers(run.row + down, run.column + across)
+        and run.place_of(run.row + down, run.column + across) == at
       rows[run.row + down][run.column + across] = letter
     }
   }

@@ -8,6 +8,8 @@ pub type Phrase = List<Word>
 
 // Apostrophes are dropped, as in OCLOCK. Anything else that isn't a letter ends a word.
 pub fn phrase_of(text: Str) -> Phrase {
+  claim every word in result { not word.is_empty() }
+
   var phrase = List<Word>(), word = List<Letter>()
   capitals = unicode.nfc(unicode.upper(text))
   for sign in unicode.graphemes(capitals) {

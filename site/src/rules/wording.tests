@@ -55,3 +55,13 @@ test "every example says something all day, and each of its lines gets a turn" {
   speakers = Set.of(List.filled_by(minutes_in_day, minute => wording.speaker_at(minute)))
   expect speakers.size == wording.hourly.size + wording.spans.size
 }
+
+// The proof of the search starts from this, and a link can hold any text that these types allow.
+test "any wording has a word for any minute, and any name has a letter" (
+  wording: Wording,
+  minute: Minute,
+  name: Name,
+) {
+  expect not spelling.phrase_of(wording.text_at(minute)).is_empty()
+  expect not spelling.letters_of(name).is_empty()
+}
