@@ -22,7 +22,7 @@ pub type Board { stride: Int, cells: List<Int>, pub readonly used: Int = 0 }
 
 pub fn Board.new(plate: Plate) -> Board {
   require 0 <= plate.columns <= 255 and 0 <= plate.rows <= 255
-  claim result.is_on(plate) by { new_board_is_on_plate(result, plate) }
+  claim result.is_on(plate)
 
   stride = plate.columns + 1
   cells = List.filled_by(stride * plate.rows, at => {
@@ -42,12 +42,7 @@ pub fn Board.start_after(self, end: Int) -> Int {
   claim @leaves_gap(end, result)
 
   var at = end
-  while at % @stride < @stride - 1 and @cells[at] == blocked {
-    invariant end <= at and at / @stride == end / @stride
-
-    proof step_across(at, @stride)
-    at += 1
-  }
+  while at % @stride < @stride - 1 and @cells[at] == blocked { at += 1 }
 
   at + 1
 }
@@ -62,7 +57,6 @@ pub fn Board.write_word(edit self, codes: [Code], earliest: Int) -> Int? {
     if not @takes_word(codes, start) { continue }
     for at, code in codes {
       invariant @adds_to(old self)
-      invariant every done in 0..at { @cells[start + done] == codes[done] }
 
       if @cells[start + at] == free { @used += 1 }
       @cells[start + at] = code
@@ -96,11 +90,7 @@ pub fn Board.reserve(edit self, size: Int, is_down: Bool) -> Int? {
     while length < size and @cells[start + length * step] == free { length += 1 }
     if length < size { continue }
     prove @has_line(start, size, is_down, free)
-    for at in 0..size {
-      invariant @adds_to(old self) and @has_line(start, at, is_down, reserved)
-
-      @cells[start + at * step] = reserved
-    }
+    for at in 0..size { @cells[start + at * step] = reserved }
 
     @used += size
     return start

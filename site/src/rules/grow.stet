@@ -126,8 +126,6 @@ fn numbers_for<T: Key + Copy + Owned>(things: [T], edit numbers: Map<T, Int>) ->
 
   var found = List<Int>()
   for at, thing in things {
-    invariant is_numbering(numbers)
-    invariant every known, number in old numbers { numbers.get(known) == number }
     invariant found.size == at and every done in 0..at { numbers.get(things[done]) == found[done] }
 
     next = numbers.size
@@ -155,24 +153,15 @@ fn pieces_of(order: Order, words: [Word]) -> List<Piece> {
   }
 
   spec unlinked = pieces
-  for number, phrase in order.phrases {
-    invariant differ_only_in_links(pieces, unlinked)
-    invariant every done in 0..number {
-      are_linked(pieces, order.phrases[done], order.phrases[done].size)
-    }
-
+  for phrase in order.phrases {
     for at in 1..phrase.size {
       invariant differ_only_in_links(pieces, unlinked) and are_linked(pieces, phrase, at)
-      invariant every done in 0..number {
-        are_linked(pieces, order.phrases[done], order.phrases[done].size)
-      }
 
       edit follows = pieces[phrase[at]].follows
       if not follows.has(phrase[at - 1]) { follows.push(phrase[at - 1]) }
     }
   }
 
-  prove every at in 0..words.size { stands_for(pieces[at], words[at], alphabet) }
   pieces
 }
 

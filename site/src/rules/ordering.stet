@@ -32,11 +32,8 @@ pub fn order(phrases: [Phrase], edit rng: Rng) -> Order {
 
   attempts = min(most_attempts, words_to_try / max(1, phrases.sum(phrase => phrase.size)))
   var turns = List.filled_by(phrases.size, at => at)
-  prove every at in 0..phrases.size { turns[at] == at and turns.has(at) }
   var best = order_in_turn(phrases, turns, edit rng)
   for attempt in 1..attempts {
-    invariant every at in 0..phrases.size { turns.has(at) }
-
     rng.shuffle(edit turns)
 
     // Long phrases show the most about the order, so half of the time they go first.
@@ -54,13 +51,7 @@ fn order_in_turn(phrases: [Phrase], turns: [Int], edit rng: Rng) -> Order {
 
   var graph = Graph {}
   var chosen = List.filled(phrases.size, List<Int>())
-  for turn, at in turns {
-    invariant every done in turns[..turn] {
-      0 <= done < phrases.size and picks_out(chosen[done], graph.words, phrases[done])
-    }
-
-    chosen[at] = graph.add_phrase(phrases[at], edit rng)
-  }
+  for at in turns { chosen[at] = graph.add_phrase(phrases[at], edit rng) }
 
   Order { words: graph.words, phrases: chosen }
 }

@@ -41,8 +41,6 @@ pub fn Plan.fit(edit self, pieces: [Piece], board: Board, tries: Int, edit rng: 
 
   var outcome = @play(pieces, board)
   for _ in 0..tries {
-    invariant @suits(pieces) and is_playable(outcome.starts, @is_down, pieces, board)
-
     if outcome.stray_letters == 0 { break }
     other = @varied(pieces, edit rng)
     tried = other.play(pieces, board)
@@ -54,10 +52,6 @@ pub fn Plan.fit(edit self, pieces: [Piece], board: Board, tries: Int, edit rng: 
 
   var runs = List<Run>()
   for at, start in outcome.starts {
-    invariant runs.size == at and every done in 0..at {
-      is_run_of(runs[done], outcome.starts[done], @is_down[done], pieces[done], board)
-    }
-
     runs.push(board.run_at(try start, pieces[at].codes.size, @is_down[at]))
   }
 
@@ -91,6 +85,8 @@ fn Plan.play(self, pieces: [Piece], empty: Board) -> Outcome {
 
     invariant are_on(board, starts, @is_down, pieces)
     invariant names_are_apart(starts, @is_down, pieces, empty)
+
+    // This holds whatever order the turns are in, since a word that comes too soon gets no place.
     invariant words_are_in_order(starts, pieces, empty)
     invariant every word in 0..pieces.size {
       resumes[word] == empty.size() or may_follow(word, resumes[word], starts, pieces, empty)
@@ -146,11 +142,7 @@ fn lined_up(wanted: [Int], pieces: [Piece]) -> List<Int> {
 
   var turns = List<Int>()
   var is_in_line = List.filled(pieces.size, false)
-  for at in wanted {
-    invariant has_no_repeats(turns) and every piece in turns { is_in_line.get(piece) == true }
-
-    line_up(at, pieces, edit turns, edit is_in_line)
-  }
+  for at in wanted { line_up(at, pieces, edit turns, edit is_in_line) }
 
   turns
 }
@@ -161,12 +153,7 @@ fn line_up(at: Int, pieces: [Piece], edit turns: List<Int>, edit is_in_line: Lis
 
   if is_in_line[at] { return }
   is_in_line[at] = true
-  for earlier in pieces[at].follows {
-    invariant adds_to_line(turns, is_in_line, old turns, old is_in_line)
-    invariant is_in_line[at] and not turns.has(at)
-
-    line_up(earlier, pieces, edit turns, edit is_in_line)
-  }
+  for earlier in pieces[at].follows { line_up(earlier, pieces, edit turns, edit is_in_line) }
 
   turns.push(at)
 }

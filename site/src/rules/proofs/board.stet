@@ -8,19 +8,6 @@ proof fn step_across(at: Int, stride: Int) {
   division_is_unique(at + 1, stride, at / stride, at % stride + 1)
 }
 
-proof fn new_board_is_on_plate(board: Board, plate: Plate) {
-  require board.stride == plate.columns + 1 and board.cells.size == board.stride * plate.rows
-  require every at in 0..board.cells.size {
-    if board.cells[at] != blocked { plate.has_cell(at / board.stride, at % board.stride) }
-  }
-
-  claim every row: Int, column: Int {
-    if board.cell(row, column) != blocked { plate.holds(row, column) }
-  } by {
-    index_splits(row, column, board.stride)
-  }
-}
-
 pub proof fn used_cells_stay(board: Board, earlier: Board, row: Int, column: Int) {
   require board.adds_to(earlier)
   claim if earlier.cell(row, column) == free {
@@ -56,8 +43,6 @@ pub proof fn word_is_in_its_run(
   require board.is_start_of(start, run) and run.size == codes.size and not run.is_down
   require run.covers(row, column)
   claim board.cell(row, column) == codes[column - run.column]
-
-  prove every at in start..start + codes.size { board.cells[at] == codes[at - start] }
 
   stays_in_row(board, start, codes.size)
 }
@@ -103,15 +88,10 @@ pub proof fn later_words_read_after(
   require board.is_start_of(next, second)
   claim board.reads_before(first, second)
 
-  prove every at in start..start + codes.size { board.cells[at] == codes[at - start] }
-
-  stays_in_row(board, start, codes.size)
   prove every resume in 0..=next {
     if board.leaves_gap(start + codes.size, resume) { board.reads_before(first, second) }
   } by {
     spec gap = (resume - 1) % board.stride
-    prove resume - 1 == first.row * board.stride + gap
-    prove first.row <= second.row
     prove if first.row == second.row {
       first.right() <= gap < second.column and board.cell(first.row, gap) != blocked
     }

@@ -147,6 +147,7 @@ proof fn written_word_is_spelled(grid: Grid, run: Run, word: Word) {
     (down, across) = if run.is_down { (at, 0) } else { (0, at) }
     grid.letter_at(run.row + down, run.column + across) == some(word[at])
   } by {
+    // The letter is `at` cells below the start of the run, or to its right.
     if run.is_down {
       letter_is_written(grid, run, word, run.row + at, run.column)
     } else {

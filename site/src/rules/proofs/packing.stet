@@ -157,8 +157,6 @@ proof fn board_shows_a_packing(
     prove every earlier in pieces[at].follows {
       0 <= earlier < runs.size and board.reads_before(runs[earlier], runs[at])
     } by {
-      prove may_follow(earlier, starts[at] else 0, starts, pieces, empty)
-      prove may_follow(earlier, starts[at] else 0, starts, pieces, board)
       later_words_read_after(
         board,
         starts[earlier] else 0,
