@@ -103,7 +103,9 @@ test "a few words in many clashing orders still fit, with only just ample room" 
   words = ["a", "b", "c", "d", "e", "f", "g"].map(letter => letter.repeat(letters_in_word))
   sayings =
     List.filled_by(60, _ => List.filled_by(words_in_phrase, _ => words[rng.below(7)]).join(" "))
-  expect grow(recipe_for(sayings, shape: shape)) is not none
+  recipe = recipe_for(sayings, shape: shape)
+  claim has_ample_room(recipe)
+  expect grow(recipe) is not none
 }
 
 // These overlap and contain each other in many ways.
