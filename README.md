@@ -19,31 +19,41 @@ It's written in Stet, whose pages are experimental, and has only been tried in C
 3. Words lit together on one row have a dark letter between them. The notch of a heart doesn't count as one.
 4. Each name is on the face, across or down, in letters that are never lit.
 5. The shortest special time that covers a minute speaks, or the first listed if there's a tie. It may pass midnight, and stops as its "until" minute begins. If there's none, the latest hourly phrase speaks, with the hour that it began in.
+6. Every letter is on the plate, clear of its edge, and every cell of the plate has a letter.
+7. A link or a saved design always grows the same face.
 
 Apostrophes are dropped, and other punctuation apart from & ends a word. A phrase can have 60 characters and a name 16, and a clock can have 48 special times and 12 names. If the words don't fit in a grid 40 letters wide, the page says so in place of the clock.
 
 ## What's proved
 
-The search only proposes a layout. `Face.of` in site/src/rules/face.stet **checks it each time a clock grows**, for all 1,440 minutes, and there's no other way to make a Face. It's proved that:
+These files are in site/src/rules.
 
-- any face that passes this check keeps rules 1 to 4 (promises.stet);
-- a face that's grown was checked against the household's own phrases and names (grow.stet);
-- the line that's chosen for a minute is a shortest special time that covers it, or else the latest hourly phrase (wording.stet).
+- **Every face keeps rules 1 to 4,** at every minute (promises.stet).
+- **A grown face is the household's own.** It has their phrase for each of the 1,440 minutes and their names, and it has letters in just the cells of the shape that they chose (grow.stet, promises.stet).
+- **All of rule 5:** which line speaks, the tie, and the hour that fills each blank. Outside the special times, the words only change as an hourly phrase begins (wording.stet).
+- **The search never proposes a bad layout** (`propose` in grow.stet). Each one is still checked as the clock grows, but those checks can't fail.
 
-## What's only tested
+The proofs stop at four things, which are only tested:
 
-- That the search finds a layout that passes, and a small one. It isn't always the smallest, so Regrow may gain or lose a column.
-- Breaking ties, filling in the chosen line's blanks, and turning its text into letters.
-- That the screen, the stencil, the lighting plan and the figures match the face, and all the editing, saving and sharing.
-- That no piece of a stencil's letter falls out. That's tested on the outlines, and none has been cut. The alphabet has A to Z, the digits, & and ten accents. Other letters, such as Ø or Ж, use the device's font, and the Stencil tab names them.
+- **Finding a face at all.** A `tested claim` on `grow` says that the search doesn't give up when there's ample room: no word or name is over 16 letters, and the names and all the different first words, second words and so on would take at most 450 cells. It's tried on drawn households with special times, blanks and names. A face isn't always the smallest, so Regrow may gain or lose a column.
+- **Turning text into letters.** The search's proof needs every minute to have a word, and every name a letter. That's **checked at run time** too, and would be a panic.
+- **Which cells a plate has.** The proofs take `has_cell` at its word. A test follows the edge of every shape at every width, and finds each cell clear of it.
+- **Finishing.** The proofs are about calls that return. They don't rule out some other panic, or say how long a search takes.
+
+## What else is only tested
+
+- **How it looks.** test/looks.mjs reads one clock's phrase from screenshots in all five colors: in the workshop, in dark mode, full screen and with its print styles. It needs Node and Chromium.
+- **The printout.** It has just the stencil, on one sheet of A4 or Letter, and the solid one has white letters on black.
+- **The lighting plan.** It's read back against the face's letters for the whole day, for every example in every shape and for the drawn households.
+- That the screen, the stencil and the figures match the face, and all the editing, saving and sharing.
+- That no piece of a stencil's letter falls out. That's tested on the outlines, and none has been cut. The alphabet has A to Z, the digits, & and ten accents. Other letters, such as Ø or Ж, use the device's font, so nothing checks their size, and the Stencil tab names them.
+- **Rule 7.** A design is saved and shared as its phrases and a seed, and its face is grown again from those. So **a change to the search rearranges clocks that people have already cut**. site/src/already_cut.tests pins an old link in each shape, with its face and lighting plan, and the cells of every plate. A change that only moved other households' letters would get past it.
 
 Keeping the screen awake isn't tested.
 
-A design is saved and shared as its phrases and a seed, and its face is grown again from those. So **a change to the search rearranges clocks that people have already cut**. A test pins the first face, to catch that.
-
 ## The code
 
-In site/src, rules/ has the plain functions, state/ has the vars, and views/ draws them. To grow a clock, ordering.stet decides which words phrases can share, packing.stet fits them on a board.stet, and grow.stet narrows the plate until they no longer fit.
+In site/src, rules/ has the plain functions, state/ has the vars, and views/ draws them. To grow a clock, ordering.stet decides which words phrases can share, packing.stet fits them on a board.stet, and grow.stet narrows the plate until they no longer fit. The lemmas about those steps are in rules/proofs.
 
 The page uses Stet's look, icons, tabs, menus, dialogs, toasts, tooltips, MultiSelect and undo. It leaves out:
 
