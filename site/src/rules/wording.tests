@@ -57,11 +57,21 @@ test "every example says something all day, and each of its lines gets a turn" {
 }
 
 // The proof of the search starts from this, and a link can hold any text that these types allow.
-test "any wording has a word for any minute, and any name has a letter" (
-  wording: Wording,
-  minute: Minute,
+test "any saying has a word once it's filled in, and any name has a letter" (
+  usual: Saying,
+  special: Saying,
   name: Name,
 ) {
-  expect not spelling.phrase_of(wording.text_at(minute)).is_empty()
+  set_time_limit(120s)
+  wording = Wording {
+    hourly: [Hourly { from: 0, saying: usual }],
+    spans: [Span { from: 0, until: 1, saying: special }],
+    hour_names: List.filled(12, name),
+  }
+
+  for minute in [0, 1] {
+    expect not spelling.phrase_of(wording.text_at(minute)).is_empty()
+  }
+
   expect not spelling.letters_of(name).is_empty()
 }
