@@ -58,3 +58,18 @@ test "a link whose blanks swell into hundreds of words, or one huge word, says t
   tab = open_at(9, 0, address: "/#clock={swollen.code()}")
   expect becomes_true(20s, () => tab.is_visible("This clock's words didn't fit in any grid."))
 }
+
+test "Undo brings back a clock that a link replaced, even after a change in another tab" {
+  set_time_limit(120s)
+  workshop = open_at(9, 0)
+  link = link_from(workshop)
+  workshop.click("Remove shoes on now")
+  opened = open_at(9, 0, address: link)
+  opened.click("Edit a copy")
+  opened.click("Replace")
+  workshop.click("Regrow")
+  expect opened.count(css("#spans li")) == 7
+  opened.click("Undo")
+  opened.click("Undo")
+  expect opened.count(css("#spans li")) == 6
+}
