@@ -11,6 +11,7 @@ It's written in Stet, whose pages are experimental, and has only been tried in C
 - **How it fits** shows which words were reused, and where they overlap.
 - **Stencil** prints the face or downloads it as an SVG at its real size. There's also a CSV of which letters to light when.
 - **Full screen** shows just the clock, and **Copy a link** shares it, names and all. Your design is saved in the browser.
+- **Undo** goes back through every design that the tab has shown, including changes made in another tab, until it's closed or reloaded.
 
 ## Its rules
 

@@ -6,7 +6,10 @@ import ../rules/timetable
 import ./growing
 
 var history = History<Design>.new()
-live saved = storage.slot("design", first_design(), on.outside_change: @history.clear())
+live saved = storage.slot("design", first_design(), on.outside_change: follow_other_tab())
+
+// The design that the history leads up to. It's still here when another tab replaces the saved one.
+var latest = @saved.value
 
 pub live can_undo = @history.can_undo()
 pub live can_redo = @history.can_redo()
@@ -22,19 +25,22 @@ pub live is_growing = @nursery.is_growing
 // Makes one step for Undo, and saves it.
 pub fn change(make_change: fn(edit Design)) {
   @saved.read_again()
-  var next = copy @saved.value
-  @history.change(edit next, make_change)
-  @saved.set(next)
+  @history.change(edit @latest, make_change)
+  @saved.set(@latest)
 }
 
 pub fn undo_change() {
-  var next = copy @saved.value
-  if @history.undo(edit next) { @saved.set(next) }
+  if @history.undo(edit @latest) { @saved.set(@latest) }
 }
 
 pub fn redo_change() {
-  var next = copy @saved.value
-  if @history.redo(edit next) { @saved.set(next) }
+  if @history.redo(edit @latest) { @saved.set(@latest) }
+}
+
+// Another tab's change is a step like any other, so Undo neither skips it nor stops at it.
+fn follow_other_tab() {
+  theirs = copy @saved.value
+  @history.change(edit @latest, it => it = theirs)
 }
 
 pub fn regrow() { change(it => it.recipe.seed = it.recipe.seed +% 1) }

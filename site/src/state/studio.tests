@@ -1,13 +1,10 @@
 import json
+import random
 import test_tabs { BrowserTab, css, open_blank_tab }
 import ../rules/design { Finish }
 import ../rules/wording { Hourly }
 
 with test_tabs
-
-// A color is the one change that doesn't wait for a clock to grow.
-type Step = paint_here(Finish) | paint_elsewhere(Finish) | undo_elsewhere | redo_elsewhere
-type Steps = List<Step> where it.size <= 8
 
 // The clock has one word, so that it grows quickly.
 fn open_colors() -> BrowserTab {
@@ -28,18 +25,19 @@ fn click_if_enabled(tab: BrowserTab, button: Str) {
   if not tab.is_disabled(button) { tab.click(button) }
 }
 
-test "Undo and Redo pass through every design that a tab has shown, whoever made it" (
-  steps: Steps,
-) {
+// Opening two tabs is slow, so this draws a few long sessions in place of many short ones.
+test "Undo and Redo pass through every design that a tab has shown, whoever made it" {
   set_time_limit(120s)
+  var rng = random.new(each(0..4))
   (here, elsewhere) = (open_colors(), open_colors())
   var shown: List<Text> = [color(here)]
-  for step in steps {
-    match step {
-      :paint_here(finish) => here.click(finish.title)
-      :paint_elsewhere(finish) => elsewhere.click(finish.title)
-      :undo_elsewhere => click_if_enabled(elsewhere, "Undo")
-      :redo_elsewhere => click_if_enabled(elsewhere, "Redo")
+  for _ in 0..30 {
+    picked = Finish.all[rng.below(Finish.all.size)]
+    match rng.below(4) {
+      0 => here.click(picked.title)
+      1 => elsewhere.click(picked.title)
+      2 => click_if_enabled(elsewhere, "Undo")
+      else => click_if_enabled(elsewhere, "Redo")
     }
 
     if shown.last() != some(color(here)) { shown.push(color(here)) }

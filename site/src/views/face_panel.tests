@@ -90,12 +90,13 @@ test "of too many names, the first twelve are kept" {
   expect circled(tab)[10..] == ["HAL", "IO"]
 }
 
-test "two tabs build on each other's changes, and neither undoes the other's" {
+test "two tabs build on each other's changes, and Undo takes back just the latest" {
   (first, second) = (open_panel(), open_panel())
   first.click("Heart")
   second.click("Ocean")
   expect first.texts(css(".tiles [aria-pressed='true']")) == ["Heart", "Ocean"]
-  expect first.is_disabled("Undo")
+  first.click("Undo")
+  expect second.texts(css(".tiles [aria-pressed='true']")) == ["Heart", "Ink"]
 }
 
 test "changes still add up when the browser can't save them" {
