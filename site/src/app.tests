@@ -1,5 +1,5 @@
 import test_tabs { css, wait }
-import ./helpers { let_it_grow, lit, open_at, rows }
+import ./helpers { add_span, drawn, let_it_grow, lit, open_at, rows }
 import ./rules/lettering
 
 with test_tabs
@@ -71,4 +71,13 @@ test "a cell draws its own letter in its own place" {
   expect tab.attribute(stem, "d") == lettering.path("I", 0, 0)
   expect tab.attribute(css(".wall [data-row='1'] [data-column='3'] path"), "d")
     == lettering.path("Q", 1, 3)
+}
+
+// A font draws an emoji in its own colors, whatever color the cell is given.
+test "a digit or a letter from the emoji keyboard is drawn plainly, so that it can go dark" {
+  tab = open_at(9, 0)
+  add_span(tab, "17:45", "18:00", "6\u{fe0f}\u{20e3} \u{2139}\u{fe0f}")
+  [six, _] = drawn(tab, ".wall", ".lit") else panic("two cells are lit")
+  expect tab.texts(css(".wall .lit text")) == ["\u{2139}"]
+  expect tab.attribute(css(".wall .lit path"), "d") == lettering.path("6", six.row, six.column)
 }
