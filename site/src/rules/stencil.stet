@@ -53,7 +53,7 @@ fn cutout(letter: Str, row: Int, column: Int) -> Html {
   if lettering.path(letter, row, column) is some(path) { return "<path d=\"{path}\"/>\n" }
   foot = lettering.foot_of(row, column)
   """
-    <text x="{foot.x}" y="{foot.y}" font-size="{lettering.font_size}" font-family="sans-serif" text-anchor="middle">{letter}</text>
+    <text x="{foot.x}" y="{foot.y}" font-size="{lettering.font_size}" font-family="sans-serif" text-anchor="middle">{lettering.bare(letter)}</text>
 
     """
 }

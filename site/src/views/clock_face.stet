@@ -68,7 +68,7 @@ pub view Glyph(letter: Str, row: Int, column: Int) {
       font-family="sans-serif"
       text-anchor="middle"
     >
-      {letter}
+      {lettering.bare(letter)}
     </text>
   }
 }
