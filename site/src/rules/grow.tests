@@ -108,6 +108,19 @@ test "a few words in many clashing orders still fit, with only just ample room" 
   expect grow(recipe) is not none
 }
 
+test "thirty tunes that each end on the hour fit a wide plate" {
+  set_time_limit(120s)
+  var rng = random.new(1)
+  notes = ["do", "re", "mi", "fa", "so", "la", "ti"]
+  tunes = List.filled_by(30, _ => List.filled_by(17, _ => notes[rng.below(7)]).join(" "))
+  recipe = recipe_for(tunes.map(tune => "{tune} [hour]"), shape: :wide)
+  claim has_ample_room(recipe)
+  face = grown_from(recipe).face
+  for minute, tune in tunes {
+    expect read_aloud(face, minute) == "{tune.upper_ascii()} TWELVE"
+  }
+}
+
 // These overlap and contain each other in many ways.
 type Token = a | an | on | no | one | anon | noon | neon
 
