@@ -121,6 +121,41 @@ test "thirty tunes that each end on the hour fit a wide plate" {
   }
 }
 
+type WordSize = Int where 1 <= it <= 16
+type NameCount = Int where 0 <= it <= most_names
+
+fn made_up_word(size: Int, edit rng: Rng) -> Text {
+  List.filled_by(size, _ => "{Char(u8('a' + rng.below(26)))}").join("")
+}
+
+// The fewer words there are to go round, the more the phrases disagree about their order.
+test "any household that uses up its ample room gets a face" (
+  word_size: WordSize,
+  name_count: NameCount,
+  seed: u32,
+) {
+  set_time_limit(120s)
+  var rng = random.new(seed)
+  names = List.filled_by(name_count, _ => Name(made_up_word(1 + rng.below(16), edit rng)))
+
+  // The hours take 63 of the 450 cells, and their blank takes 6 of a phrase's 60 characters.
+  room = 450 - 63 - names.sum(name => name.size + 1)
+  longest = 54 / (word_size + 1)
+  length = longest - rng.below(longest.ceil_div(2))
+  words = List.filled_by(room / (length * (word_size + 1)), _ => made_up_word(word_size, edit rng))
+  blank_at = [0, rng.below(length), length][rng.below(3)]
+  sayings = List.filled_by(60, _ => {
+    var parts = List.filled_by(length, _ => words[rng.below(words.size)])
+    parts.insert(blank_at, "[hour]")
+    parts.join(" ")
+  })
+
+  // These two shapes have the fewest cells.
+  recipe = Recipe { ..recipe_for(sayings, shape: each(Shape.wide, :heart), seed: seed), names }
+  claim has_ample_room(recipe)
+  expect grow(recipe) is not none
+}
+
 // These overlap and contain each other in many ways.
 type Token = a | an | on | no | one | anon | noon | neon
 
