@@ -97,7 +97,31 @@ fn propose(day: [Phrase], names: [Word], shape: Shape, seed: u32) -> (Layout, Pl
   var rng = random.new(seed)
   var phrases = Map<Phrase, Int>()
   numbers = numbers_for(day, edit phrases)
-  order = ordering.order(phrases.keys(), edit rng)
+
+  // Any face that the first order finds may have been cut, so the second can't compete with it.
+  shared = ordering.order(phrases.keys(), edit rng)
+  if lay_out(shared, numbers, day, names, shape, edit rng) is some(found) { return found }
+  lay_out(ordering.by_position(phrases.keys()), numbers, day, names, shape, edit rng)
+}
+
+// `numbers` says which of the order's phrases belongs to each minute.
+fn lay_out(
+  order: Order,
+  numbers: [Int],
+  day: [Phrase],
+  names: [Word],
+  shape: Shape,
+  edit rng: Rng,
+) -> (Layout, Plate)? {
+  proved require day.all(
+    phrase => not phrase.is_empty() and phrase.all(word => not word.is_empty())
+  )
+  proved require names.all(name => not name.is_empty())
+  proved require says_the_day(order, numbers, day)
+  claim if result is some((layout, plate)) {
+    layout.keeps_the_rules(day, names) and fills(layout.grid, plate) and is_plate_of(shape, plate)
+  }
+
   words = order.words + names
   pieces = pieces_of(order, words)
   Fit { plate, runs } = try smallest_fit(pieces, shape, edit rng)
@@ -106,10 +130,6 @@ fn propose(day: [Phrase], names: [Word], shape: Shape, seed: u32) -> (Layout, Pl
     grid: write_out(words, runs, plate, edit rng),
     lit: numbers.map(number => order.phrases[number].map(word => runs[word])),
     hidden: runs[order.words.size..],
-  }
-
-  prove every minute in 0..day.size {
-    picks_out(order.phrases[numbers[minute]], order.words, day[minute])
   }
 
   proof written_layout_keeps_the_rules(layout, day, names, order, numbers, runs, plate)

@@ -1,3 +1,5 @@
+import codec
+import sha256
 import ./by_hand { day_of, day_wired_from }
 import ./examples { Example }
 import ./stencil
@@ -119,22 +121,22 @@ test "thirty tunes that each end on the hour fit a wide plate" {
   for minute, tune in tunes {
     expect read_aloud(face, minute) == "{tune.upper_ascii()} TWELVE"
   }
-}
 
-type WordSize = Int where 1 <= it <= 16
-type NameCount = Int where 0 <= it <= most_names
+  // No link in already_cut/ has its words listed by position, so this pins one face that does.
+  letters = face.grid.rows.map(row => row.map(cell => cell else ".").join("")).join("\n")
+  expect codec.hex(sha256.sha256("{letters}\n{stencil.lighting_plan(face)}"))
+    == "2c402afb447d07958c633478f55dbaafe3e37a3668c9c66d71212d78d9423871"
+}
 
 fn made_up_word(size: Int, edit rng: Rng) -> Text {
   List.filled_by(size, _ => "{Char(u8('a' + rng.below(26)))}").join("")
 }
 
 // The fewer words there are to go round, the more the phrases disagree about their order.
-test "any household that uses up its ample room gets a face" (
-  word_size: WordSize,
-  name_count: NameCount,
-  seed: u32,
-) {
+test "any household that uses up its ample room gets a face" {
   set_time_limit(120s)
+  (word_size, name_count) = (each(1..=16), each(0, most_names))
+  seed = u32(word_size + name_count)
   var rng = random.new(seed)
   names = List.filled_by(name_count, _ => Name(made_up_word(1 + rng.below(16), edit rng)))
 

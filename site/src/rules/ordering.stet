@@ -45,6 +45,47 @@ pub fn order(phrases: [Phrase], edit rng: Rng) -> Order {
   best
 }
 
+// Phrases share a word only if it's as far into each of them. That usually repeats more words than
+// `order` does, but no phrase can box another in, so it's shorter when they disagree a lot.
+pub fn by_position(phrases: [Phrase]) -> Order {
+  claim result.says(phrases)
+
+  var listing = Listing {}
+  var chains = List<List<Int>>()
+  for done, phrase in phrases {
+    invariant chains.size == done
+      and every at in 0..done { picks_out(chains[at], listing.words, phrases[at]) }
+
+    chains.push(listing.add_phrase(phrase))
+  }
+
+  Order { words: listing.words, phrases: chains }
+}
+
+// The words so far. Each can be looked up by its letters and how far into its phrases it is.
+type Listing { words: List<Word> = [], numbers: Map<(Word, Int), Int> = Map() }
+  claim every key, number in @numbers { 0 <= number < @words.size and @words[number] == key.0 }
+
+fn Listing.add_phrase(edit self, phrase: Phrase) -> List<Int> {
+  claim picks_out(result, @words, phrase)
+  claim @words.size >= old @words.size
+  claim every at in 0..old @words.size { @words[at] == (old @words)[at] }
+
+  var chain = List<Int>()
+  for at, word in phrase {
+    key = (copy word, at)
+    if @numbers.get(key) is some(number) {
+      chain.push(number)
+    } else {
+      chain.push(@words.size)
+      @words.push(word)
+      @numbers[key] = chain[at]
+    }
+  }
+
+  chain
+}
+
 fn order_in_turn(phrases: [Phrase], turns: [Int], edit rng: Rng) -> Order {
   proved require every at in 0..phrases.size { turns.has(at) }
   claim result.says(phrases)

@@ -43,3 +43,9 @@ test "the words can always be lined up to suit every phrase" (sayings: List<List
     }
   }
 }
+
+test "by position, a word is written once for each place that it has in a phrase" {
+  found = by_position(["a b c", "b b c", "a c"].map(saying => spelling.phrase_of(saying)))
+  expect spelling.text_of(found.words) == "A B C B C"
+  expect found.phrases == [[0, 1, 2], [3, 1, 2], [0, 4]]
+}

@@ -8,6 +8,17 @@ spec fn is_numbering<T: Key + Copy + Owned>(numbers: Map<T, Int>) -> Bool {
   }
 }
 
+spec fn says_the_day(order: Order, numbers: [Int], day: [Phrase]) -> Bool {
+  numbers.size == day.size
+    and (every phrase in order.phrases {
+      every word in phrase { word < order.words.size }
+    })
+    and every minute in 0..day.size {
+      0 <= numbers[minute] < order.phrases.size
+        and picks_out(order.phrases[numbers[minute]], order.words, day[minute])
+    }
+}
+
 spec fn are_pieces_of(pieces: [Piece], order: Order, words: [Word]) -> Bool {
   pieces.size == words.size
     and (every at in 0..words.size { pieces[at].is_name == (at >= order.words.size) })
