@@ -130,3 +130,9 @@ test "hourly phrases can be changed, and removed down to the last" {
   expect tab.texts(css("#hourly .plain")) == [":10", "after [hour]"]
   expect not tab.is_visible("Remove after [hour]")
 }
+
+test "an apostrophe that curls the other way doesn't split a word" {
+  tab = open_at(9, 0)
+  add_span(tab, "07:00", "07:20", "los geht‘s")
+  expect lit(tab) == "LOS GEHTS"
+}
