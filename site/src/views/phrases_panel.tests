@@ -136,3 +136,25 @@ test "an apostrophe that curls the other way doesn't split a word" {
   add_span(tab, "07:00", "07:20", "los geht‘s")
   expect lit(tab) == "LOS GEHTS"
 }
+
+test "any mark that's typed for an apostrophe is dropped, wherever words are written" {
+  set_time_limit(120s)
+  nine = "ni'’ʼ‘‛´`′＇ne"
+  tab = open_at(9, 0)
+  match each("special time", "hourly phrase", "hour's name") {
+    "special time" => add_span(tab, "09:00", "09:01", "it's {nine} o'clock")
+    "hourly phrase" => {
+      tab.click("Change it's [next] o'clock")
+      tab.type("What you say", "it's {nine} o'clock")
+      expect tab.texts(css(".sample")) == ["ITS NINE OCLOCK"]
+      tab.click("Save")
+    }
+    else => {
+      tab.type("Word for 9", nine)
+      tab.press("enter")
+    }
+  }
+
+  let_it_grow(tab)
+  expect lit(tab) == "ITS NINE OCLOCK"
+}
