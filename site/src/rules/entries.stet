@@ -8,8 +8,17 @@ pub data Mistake { message: Text }
 pub const hourly_blanks: List<Blank> = [:hour, :next]
 pub const span_blanks: List<Blank> = [:hour, :next, :time]
 
+// People type several marks for an apostrophe. They're changed here and not in `phrase_of`, since
+// a design that was saved with one has to go on growing the same face.
+pub fn tidied(text: Str) -> Text {
+  var tidy: Text = text.trim()
+  for mark in ["‘", "‛", "´", "`", "′", "＇"] { tidy = tidy.replace(mark, "'") }
+
+  tidy
+}
+
 pub fn read_saying(text: Str, blanks: [Blank]) -> Saying {
-  saying = text.trim()
+  saying = tidied(text)
   if not spelling.has_letter(saying) { fail Mistake { message: "Write at least one word." } }
   var rest: Text = saying
   for blank in blanks { rest = rest.replace(blank.mark, " ") }
@@ -23,7 +32,7 @@ pub fn read_saying(text: Str, blanks: [Blank]) -> Saying {
 }
 
 pub fn read_name(text: Str) -> Name {
-  name = text.trim()
+  name = tidied(text)
   if not spelling.has_letter(name) {
     fail Mistake { message: "A name needs at least one letter." }
   }

@@ -6,6 +6,9 @@ expect spelled("fish & chips at 6") == "FISH & CHIPS AT 6"
 expect phrase_of(" ?! ' 🍰").is_empty()
 expect letters_of("Mary Jo") == ["M", "A", "R", "Y", "J", "O"]
 
+// The editor mends this apostrophe, but a clock that was saved with it may have been cut.
+expect spelled("geht‘s") == "GEHT S"
+
 test "a letter and its accent take one cell, however they were typed" {
   expect letters_of("Zoe\u{308}") == ["Z", "O", "Ë"]
   expect letters_of("Zoë") == ["Z", "O", "Ë"]

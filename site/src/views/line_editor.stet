@@ -94,8 +94,8 @@ pub view LineEditor(subject: Subject, on.close) {
 }
 
 view SayingField(edit saying: Text, blanks: [Blank], minute: Minute) {
-  live spelled =
-    spelling.text_of(spelling.phrase_of(studio.recipe.wording.filled_in(@saying, minute)))
+  live said = studio.recipe.wording.filled_in(entries.tidied(@saying), minute)
+  live spelled = spelling.text_of(spelling.phrase_of(@said))
 
   fn append(blank: Blank) {
     longer = "{@saying.trim()} {blank.mark}"
