@@ -79,3 +79,15 @@ test "a printout has only the stencil, which fills the page without running off 
     expect plate.width > 0.9 * 718.0 and (plate.width - plate.height).abs() < 1.0
   }
 }
+
+test "the stencil keeps its size and mirroring after a look at the full-screen clock" {
+  set_time_limit(120s)
+  tab = open_at(9, 0)
+  tab.click("Stencil")
+  tab.type("Width", "670")
+  tab.click("Mirror it, to cut from the back")
+  for button in ["Full screen", "Back to the workshop", "Stencil"] { tab.click(button) }
+
+  expect tab.value("Width") == "670"
+  expect tab.is_checked("Mirror it, to cut from the back")
+}
