@@ -1,4 +1,4 @@
-import test_tabs { css, wait }
+import test_tabs { BrowserTab, css, wait }
 import ../helpers { lit, open_at }
 
 with test_tabs
@@ -36,4 +36,31 @@ test "the buttons fade out, and come back at a touch" {
   expect tab.count(css(".resting")) == 1
   tab.click(css(".face"))
   expect tab.count(css(".resting")) == 0
+}
+
+// The first line is the address, which gains a #.
+fn on_show(tab: BrowserTab) -> Text { tab.screen().lines()[1..].join("\n") }
+
+test "the workshop comes back just as it was left, on every panel" {
+  set_time_limit(120s)
+  tab = open_at(9, 0)
+  tab.type("Time of day", "495")
+  for button in [
+    "Shape & names",
+    "Ocean",
+    "Stencil",
+    "Outlines",
+    "Mirror it, to cut from the back",
+  ] {
+    tab.click(button)
+  }
+
+  tab.type("Width", "670")
+  for panel in ["Phrases", "Shape & names", "How it fits", "Stencil"] {
+    tab.click(panel)
+    before = on_show(tab)
+    tab.click("Full screen")
+    tab.click("Back to the workshop")
+    expect on_show(tab) == before
+  }
 }
