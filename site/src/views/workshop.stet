@@ -19,10 +19,11 @@ table Panel | title: Str      | marks: Marks {
   stencil   | "Stencil"       | :bare
 }
 
-pub view Workshop() {
-  var panel = Panel.phrases
-  var options = Options {}
+// These outlast the view, which goes while the clock has the screen.
+var panel = Panel.phrases
+var options = Options {}
 
+pub view Workshop() {
   <main class="studio">
     <header class="masthead">
       <h1>"Time in " <em>"Your"</em> " Words"</h1>
