@@ -91,3 +91,13 @@ test "the stencil keeps its size and mirroring after a look at the full-screen c
   expect tab.value("Width") == "670"
   expect tab.is_checked("Mirror it, to cut from the back")
 }
+
+test "the plan begins with the mark that tells a spreadsheet how its accents are written" {
+  tab = open_at(9, 0)
+  add_span(tab, "10:00", "10:30", "café")
+  tab.click("Stencil")
+  tab.click("Download the lighting plan")
+  file = tab.downloads()[0].body
+  expect file.starts_with("\u{feff}from,phrase,letters\n")
+  expect file.find_bytes("\n10:00,CAFÉ,R") is not none
+}
