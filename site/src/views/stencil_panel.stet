@@ -44,10 +44,7 @@ pub view StencilPanel(grown: Grown, edit options: Options) {
       "This spreadsheet lists which letters to light at each change in the day. "
       "R2L4-L6 means the second row's fourth to sixth letters, as you face the clock."
     </p>
-    <button
-      disabled={studio.is_growing}
-      on.click={Files.download(File([stencil.lighting_plan(grown.face)], "word-clock-lights.csv"))}
-    >
+    <button disabled={studio.is_growing} on.click={Files.download(plan_file(grown))}>
       <Icon name={icons.lightbulb}/>"Download the lighting plan"
     </button>
   </section>
@@ -105,4 +102,10 @@ pub view StencilPreview(grown: Grown, options: Options) {
 
 fn stencil_file(grown: Grown, options: Options) -> File {
   Files.from_bytes("word-clock-stencil.svg", "image/svg+xml", stencil.svg(grown, options))
+}
+
+// Without the byte-order mark, Excel garbles any letter that isn't ASCII.
+fn plan_file(grown: Grown) -> File {
+  plan = "\u{feff}{stencil.lighting_plan(grown.face)}"
+  Files.from_bytes("word-clock-lights.csv", "text/csv", plan)
 }
