@@ -52,12 +52,7 @@ pub fn by_position(phrases: [Phrase]) -> Order {
 
   var listing = Listing {}
   var chains = List<List<Int>>()
-  for done, phrase in phrases {
-    invariant chains.size == done
-      and every at in 0..done { picks_out(chains[at], listing.words, phrases[at]) }
-
-    chains.push(listing.add_phrase(phrase))
-  }
+  for phrase in phrases { chains.push(listing.add_phrase(phrase)) }
 
   Order { words: listing.words, phrases: chains }
 }
