@@ -33,7 +33,7 @@ Changing 2, 5, or how old text is spelled would move the letters of clocks that 
 6. Every letter is on the plate, clear of its edge, and every cell of the plate has a letter.
 7. A link or a saved design always grows the same face.
 
-Apostrophes are dropped, including ‘, ´ and the other marks that get typed for one, though those still end a word in a line that was saved with them. Any other punctuation or symbol, apart from &, ends a word. A digit from the emoji keyboard is drawn as a plain one. A phrase can have 60 characters and a name 16, and a clock can have 48 special times and 12 names. If no way is found to fit the words in a grid 40 letters wide, the page says so in place of the clock.
+Apostrophes are dropped, including ‘, ´ and the other marks that get typed for one, though an older design keeps the split that those made until its line is saved again. Any other punctuation or symbol, apart from &, ends a word. A digit from the emoji keyboard is drawn as a plain one. A phrase can have 60 characters and a name 16, and a clock can have 48 special times and 12 names. If no way is found to fit the words in a grid 40 letters wide, the page says so in place of the clock.
 
 ## What's proved
 
