@@ -106,3 +106,18 @@ test "changes still add up when the browser can't save them" {
   tab.click("Ocean")
   expect tab.texts(css(".tiles [aria-pressed='true']")) == ["Heart", "Ocean"]
 }
+
+// A click on a name puts it back in the field.
+fn correct(tab: BrowserTab, name: Str, typed: Str) {
+  tab.click(name)
+  tab.paste("Names to hide", typed)
+  tab.press("enter")
+}
+
+test "a name stays hidden when its correction is turned down" {
+  tab = open_panel()
+  correct(tab, "Oscar", " the Magnificent")
+  expect tab.is_visible("“Oscar the Magnificent” is over 16 characters long.")
+  expect circled(tab) == ["NANA", "OSCAR", "IVY"]
+  expect tab.is_disabled("Undo")
+}
