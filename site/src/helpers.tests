@@ -1,4 +1,6 @@
+import json
 import test_tabs { BrowserTab, becomes_true, css, open_blank_tab, wait }
+import ./rules/design { Design }
 
 // Opens the page at this time of day in UTC, and waits for the clock to grow.
 pub fn open_at(
@@ -13,6 +15,15 @@ pub fn open_at(
   tab.set_language("en-GB")
   wait(1m * (hour * 60 + minute - Clock.now().ms() / 60_000).floor_mod(1440))
   tab.visit(address)
+  let_it_grow(tab)
+  tab
+}
+
+// Opens the page in a browser that has this design saved.
+pub fn open_saved(saved: Design) -> BrowserTab {
+  tab = open_blank_tab()
+  tab.store(:local, "design", json.encode(saved))
+  tab.visit("/")
   let_it_grow(tab)
   tab
 }

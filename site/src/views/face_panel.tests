@@ -1,5 +1,7 @@
 import test_tabs { BrowserTab, css }
-import ../helpers { drawn, let_it_grow, lit, open_at, rows }
+import ../helpers { drawn, let_it_grow, lit, open_at, open_saved, rows }
+import ../rules/design { first_design }
+import ../rules/wording { Hourly, Name }
 
 with test_tabs
 
@@ -110,14 +112,52 @@ test "changes still add up when the browser can't save them" {
 // A click on a name puts it back in the field.
 fn correct(tab: BrowserTab, name: Str, typed: Str) {
   tab.click(name)
+  tab.type("Names to hide", "")
   tab.paste("Names to hide", typed)
   tab.press("enter")
 }
 
 test "a name stays hidden when its correction is turned down" {
   tab = open_panel()
-  correct(tab, "Oscar", " the Magnificent")
+  correct(tab, "Oscar", "Oscar the Magnificent")
   expect tab.is_visible("“Oscar the Magnificent” is over 16 characters long.")
   expect circled(tab) == ["NANA", "OSCAR", "IVY"]
   expect tab.is_disabled("Undo")
+}
+
+// The clock has few words, so that it grows quickly.
+fn open_hiding(names: [Name]) -> BrowserTab {
+  var small = first_design()
+  small.recipe.wording.hourly = [Hourly { from: 0, saying: "tea" }]
+  small.recipe.wording.spans = []
+  small.recipe.names = names
+  tab = open_saved(small)
+  tab.click("Shape & names")
+  tab
+}
+
+test "whichever name is corrected, and whatever is wrong with it, the design stays as it was" {
+  set_time_limit(120s)
+
+  // An older design can have an apostrophe that would be changed if it were typed today.
+  names: List<Name> = ["Nana", "O‘Neil", "Ivy", "Al"]
+  tab = open_hiding(names)
+  before = tab.stored(:local, "design")
+  for name in names[..3] {
+    for typed in ["!!!", "[Bo]", "AL!", "Wolfeschlegelstein"] {
+      correct(tab, name, typed)
+      expect tab.count(css("[role=alert].danger")) == 1
+      expect tab.stored(:local, "design") == before
+      expect tab.is_disabled("Undo")
+    }
+  }
+}
+
+test "a correction takes its name's place, and never pushes another name out" {
+  set_time_limit(120s)
+  others = List.filled_by(11, at => Name("N{at}"))
+  tab = open_hiding([Name("Nana")] + others)
+  correct(tab, "Nana", "Al, Bo")
+  expect tab.is_visible("A clock can hide 12 names.")
+  expect circled(tab) == [Name("AL")] + others
 }
