@@ -44,26 +44,36 @@ pub fn read_name(text: Str) -> Name {
   Name.of(name) else fail Mistake { message: "“{name}” is over {longest_name} characters long." }
 }
 
-// Keeps each name that can be hidden, and says why if any can't.
-pub fn read_names(texts: [Text]) -> (List<Name>, Mistake?) {
-  var names = List<Name>()
-  var mistake: Mistake? = none
-  for text in texts {
-    add_name(edit names, text) catch refusal { mistake = refusal }
+// `texts` is the whole list as it's now wanted. Adds each new name that can be hidden, and says why
+// if any can't. Those that are `hidden` already aren't read again, as the rules may have changed.
+pub fn read_names(texts: [Text], hidden: [Name]) -> (List<Name>, Mistake?) {
+  claim every name in hidden {
+    if texts.has(name) { result.0.has(name) }
   }
 
-  (names, mistake)
+  var names = hidden.filter(name => texts.has(name))
+  var refusals = List<Mistake>()
+  for at, text in texts {
+    if hidden.any(name => name == text) { continue }
+    names.insert(at - refusals.size, read_new_name(text, names)) catch refusal {
+      refusals.push(refusal)
+    }
+  }
+
+  // A name that's being corrected is missing from `texts`, and stays if nothing takes its place.
+  if not refusals.is_empty() and names.all(name => hidden.has(name)) { names = hidden }
+  (names, refusals.last())
 }
 
-fn add_name(edit names: List<Name>, text: Str) {
+fn read_new_name(text: Str, others: [Name]) -> Name {
   name = read_name(text)
-  if names.any(other => spelling.letters_of(other) == spelling.letters_of(name)) {
+  if others.any(other => spelling.letters_of(other) == spelling.letters_of(name)) {
     fail Mistake { message: "“{name}” is already hidden." }
   }
 
-  if names.size == most_names {
+  if others.size == most_names {
     fail Mistake { message: "A clock can hide {most_names} names." }
   }
 
-  names.push(name)
+  name
 }

@@ -40,7 +40,7 @@ view Names() {
   live chips = studio.recipe.names.map(name => combobox.Option { value: name, label: name })
 
   fn hide(chosen: [combobox.Option]) {
-    (names, refusal) = entries.read_names(chosen.map(chip => chip.label))
+    (names, refusal) = entries.read_names(chosen.map(chip => chip.label), studio.recipe.names)
     @mistake = refusal
     studio.change(it => it.recipe.names = names)
   }
