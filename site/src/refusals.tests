@@ -1,6 +1,8 @@
 // What the face can't say is refused as it's typed.
+import json
 import test_tabs { BrowserTab, css }
 import ./helpers { add_span, let_it_grow, lit, open_at }
+import ./rules/design { first_design }
 
 with test_tabs
 
@@ -30,4 +32,35 @@ test "an hour can't be named Ⅸ, but it can be named IX" {
   tab.press("enter")
   let_it_grow(tab)
   expect lit(tab) == "ITS IX OCLOCK"
+}
+
+type Place = special_time | hourly_phrase | hour_name | hidden_name | corrected_name
+
+fn enter(tab: BrowserTab, place: Place, text: Str) {
+  match place {
+    :special_time => add_span(tab, "09:00", "09:30", text)
+    :hourly_phrase => {
+      tab.click("Add an hourly phrase")
+      tab.type("From this many minutes past", "15")
+      tab.type("What you say", text)
+    }
+    :hour_name => tab.type("Word for 9", text)
+    :hidden_name | :corrected_name => {
+      tab.click("Shape & names")
+      if place == :corrected_name { tab.click("Oscar") }
+      tab.type("Names to hide", text)
+    }
+  }
+
+  if place != :special_time { tab.press("enter") }
+}
+
+test "wherever words are typed, what's refused isn't saved and makes no step for Undo" {
+  set_time_limit(120s)
+  tab = open_at(9, 0)
+  enter(tab, each(Place.all), "Al ²")
+  expect complaints(tab) == ["The face can't show “²”. Write it in letters or plain digits."]
+  expect tab.is_disabled("Undo")
+  saved = tab.stored(:local, "design")
+  expect saved is none or saved == json.encode(first_design())
 }

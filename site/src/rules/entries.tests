@@ -1,0 +1,63 @@
+import unicode
+
+// Every character in one of Unicode's classes, as a regular expression would name it.
+fn all_in(class: Str) -> List<Text> {
+  ranges = unicode.property_ranges(class) else panic("there's no such class")
+  var found = List<Text>()
+  for range in ranges.chunks(2) {
+    for code in range[0]..=range[1] { found.push("{Char.of(code) else continue}") }
+  }
+
+  found
+}
+
+// What's said about this text as a phrase, and as a name.
+fn complaints(text: Str) -> (Text?, Text?) {
+  var as_phrase: Text? = none, as_name: Text? = none
+  _ = read_saying(text, span_blanks) catch mistake { as_phrase = mistake.message }
+  _ = read_name(text) catch mistake { as_name = mistake.message }
+  (as_phrase, as_name)
+}
+
+fn both(message: Str) -> (Text?, Text?) { (message, message) }
+
+fn lost_number(sign: Str) -> Text {
+  "The face can't show “{sign}”. Write it in letters or plain digits."
+}
+
+// Unicode files some numbers under symbols. Most of those, such as ㍜ for 4点, it spells with
+// digits.
+fn numbers() -> List<Text> {
+  all_in("Number")
+    + all_in("Symbol").filter(sign => unicode.nfkc(sign)[0].is_digit())
+    + ["🔟", "💯", "↊", "↋"]
+}
+
+test "every sign for a number either reaches the face or is refused" {
+  for sign in numbers() {
+    text = "at {sign} ish"
+    is_on_face = spelling.letters_of(text).has(sign)
+    expect complaints(text) == if is_on_face { (none, none) } else { both(lost_number(sign)) }
+  }
+}
+
+test "every other character is accepted, and saved as it was typed" {
+  set_time_limit(120s)
+  refused = Set.of(numbers() + ["[", "]"])
+  for sign in all_in(each("L", "M", "P", "S", "Z", "Cc", "Cf")) {
+    if refused.has(sign) { continue }
+    text = "a{sign}b"
+    expect read_saying(text, span_blanks) == tidied(text) and read_name(text) == tidied(text)
+  }
+}
+
+test "the first sign is named, ahead of anything else that's wrong with the text" {
+  text = each("¾", "¾ ½", "[oops] ¾²", "far too long ".repeat(5) + "¾")
+  expect complaints(text) == both(lost_number("¾"))
+}
+
+test "that also holds of several names that are pasted at once, and the good ones are hidden" {
+  (names, mistake) = read_names(["Ivy", "!!!", "Al²", "Bo", "Cy³", "IVY"], ["Ivy"])
+  expect names == ["Ivy", "Bo"]
+  expect mistake?.message == lost_number("²")
+}
