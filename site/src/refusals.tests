@@ -1,8 +1,11 @@
 // What the face can't say is refused as it's typed.
 import json
 import test_tabs { BrowserTab, css }
-import ./helpers { add_span, let_it_grow, lit, open_at }
-import ./rules/design { first_design }
+import ./helpers { add_span, let_it_grow, lit, open_at, open_saved, rows }
+import ./rules/design { Design, first_design }
+import ./rules/examples
+import ./rules/grow { Recipe }
+import ./rules/wording { Hourly, Span, Wording }
 
 with test_tabs
 
@@ -63,4 +66,60 @@ test "wherever words are typed, what's refused isn't saved and makes no step for
   expect tab.is_disabled("Undo")
   saved = tab.stored(:local, "design")
   expect saved is none or saved == json.encode(first_design())
+}
+
+fn older_design() -> Design {
+  wording = Wording {
+    hourly: [Hourly { from: 0, saying: "it's [hour]" }],
+    spans: [Span { from: 540, until: 570, saying: "½ past four" }],
+    hour_names: examples.english_hours,
+  }
+
+  Design { recipe: Recipe { wording, shape: :square, names: ["שרה"], seed: 1 }, finish: :ink }
+}
+
+fn saved_recipe(tab: BrowserTab) -> Recipe {
+  json.decode<Design>(tab.stored(:local, "design") else "").recipe
+}
+
+test "an older design opens with the same face, whether it was saved or is in a link" {
+  set_time_limit(120s)
+  tab = if each(true, false) {
+    open_saved(older_design())
+  } else {
+    linked = open_at(9, 0, address: "/#clock={older_design().code()}")
+    linked.click("Edit a copy")
+    linked
+  }
+
+  let_it_grow(tab)
+  expect rows(tab)[3..] == ["EIGHTWOT", "PASTHREE", "FOURFIVE", "TWELVEPN", "SEVENONE"]
+  tab.type("Time of day", "550")
+  expect lit(tab) == "PAST FOUR"
+}
+
+test "an older line or name stays while others change, and is refused only if it's saved again" {
+  set_time_limit(120s)
+  tab = open_saved(older_design())
+  enter(tab, :hidden_name, "Ivy")
+  expect complaints(tab).is_empty()
+  tab.click("Phrases")
+  enter(tab, :hourly_phrase, "gone [hour]")
+  enter(tab, :hour_name, "IX")
+  expect complaints(tab).is_empty()
+  recipe = saved_recipe(tab)
+  expect recipe.names == ["שרה", "Ivy"]
+  expect recipe.wording.spans == older_design().recipe.wording.spans
+  expect recipe.wording.hourly.size == 2 and recipe.wording.hour_names[9] == "IX"
+  tab.click("Change ½ past four")
+  tab.click("Save")
+  expect complaints(tab) == ["The face can't show “½”. Write it in letters or plain digits."]
+  expect saved_recipe(tab) == recipe
+}
+
+test "an older line or name can be removed" {
+  tab = open_saved(older_design())
+  for button in ["Remove ½ past four", "Shape & names", "Remove: שרה"] { tab.click(button) }
+
+  expect saved_recipe(tab).wording.spans.is_empty() and saved_recipe(tab).names.is_empty()
 }

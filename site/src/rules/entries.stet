@@ -1,4 +1,5 @@
 // Checks what people type, and says what's wrong with it in words that they can act on.
+import unicode
 import ./grow { most_names }
 import ./spelling
 import ./wording { Blank, Name, Saying, longest_name, longest_saying }
@@ -17,7 +18,29 @@ pub fn tidied(text: Str) -> Text {
   tidy
 }
 
+// Objects to the first character that the face would get wrong. This is no part of the types Saying
+// and Name, since a design that was saved with such a character still has to open.
+fn objection_to(text: Str) -> Mistake? {
+  for sign in text.chars {
+    if is_dropped_number(sign) {
+      return Mistake {
+        message: "The face can't show “{sign}”. Write it in letters or plain digits.",
+      }
+    }
+  }
+
+  none
+}
+
+// The second line has the numbers that Unicode files under symbols: two emoji, the dozenal ten and
+// eleven, and the Chinese and Japanese signs for each month, hour and day.
+fn is_dropped_number(sign: Char) -> Bool {
+  unicode.category(sign) is :letter_number | :other_number
+    or sign is '🔟' | '💯' | '↊' | '↋' | '㋀'..='㋋' | '㍘'..='㍰' | '㏠'..='㏾'
+}
+
 pub fn read_saying(text: Str, blanks: [Blank]) -> Saying {
+  if objection_to(text) is some(objection) { fail objection }
   saying = tidied(text)
   if not spelling.has_letter(saying) { fail Mistake { message: "Write at least one word." } }
   var rest: Text = saying
@@ -32,6 +55,7 @@ pub fn read_saying(text: Str, blanks: [Blank]) -> Saying {
 }
 
 pub fn read_name(text: Str) -> Name {
+  if objection_to(text) is some(objection) { fail objection }
   name = tidied(text)
   if not spelling.has_letter(name) {
     fail Mistake { message: "A name needs at least one letter." }
@@ -62,7 +86,8 @@ pub fn read_names(texts: [Text], hidden: [Name]) -> (List<Name>, Mistake?) {
 
   // A name that's being corrected is missing from `texts`, and stays if nothing takes its place.
   if not refusals.is_empty() and names.all(name => hidden.has(name)) { names = hidden }
-  (names, refusals.last())
+  typed = texts.filter(text => not hidden.any(name => name == text)).join(",")
+  (names, objection_to(typed) else refusals.last())
 }
 
 fn read_new_name(text: Str, others: [Name]) -> Name {
