@@ -37,6 +37,22 @@ test "an hour can't be named Ⅸ, but it can be named IX" {
   expect lit(tab) == "ITS IX OCLOCK"
 }
 
+test "Hebrew is refused, and of that and a fraction the first is named" {
+  tab = open_at(9, 0)
+  enter(tab, :hourly_phrase, "שלום ¼ [hour]")
+  expect complaints(tab) == ["The face reads left to right, so it can't show “ש”."]
+  tab.type("What you say", "¼ שלום [hour]")
+  tab.click("Save")
+  expect complaints(tab) == ["The face can't show “¼”. Write it in letters or plain digits."]
+}
+
+test "a name in Arabic isn't hidden" {
+  tab = open_at(9, 0)
+  enter(tab, :hidden_name, "سارة")
+  expect complaints(tab) == ["The face reads left to right, so it can't show “س”."]
+  expect saved_recipe(tab).names == ["Nana", "Oscar", "Ivy"]
+}
+
 type Place = special_time | hourly_phrase | hour_name | hidden_name | corrected_name
 
 fn enter(tab: BrowserTab, place: Place, text: Str) {
