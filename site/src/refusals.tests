@@ -76,12 +76,28 @@ fn enter(tab: BrowserTab, place: Place, text: Str) {
 
 test "wherever words are typed, what's refused isn't saved and makes no step for Undo" {
   set_time_limit(120s)
+  (text, message) = each(
+    ("Al ²", "The face can't show “²”. Write it in letters or plain digits."),
+    ("Al שרה", "The face reads left to right, so it can't show “ש”."),
+  )
   tab = open_at(9, 0)
-  enter(tab, each(Place.all), "Al ²")
-  expect complaints(tab) == ["The face can't show “²”. Write it in letters or plain digits."]
+  enter(tab, each(Place.all), text)
+  expect complaints(tab) == [message]
   expect tab.is_disabled("Undo")
   saved = tab.stored(:local, "design")
   expect saved is none or saved == json.encode(first_design())
+}
+
+test "punctuation, emoji and other alphabets are accepted" {
+  set_time_limit(120s)
+  (text, spelled) = each(
+    ("tea, 1/2 past 4! ☕", "TEA 1 2 PAST 4"),
+    ("пора спать", "ПОРА СПАТЬ"),
+    ("saat İkİ", "SAAT İKİ"),
+  )
+  tab = open_at(9, 0)
+  add_span(tab, "09:00", "09:30", text)
+  expect lit(tab) == spelled
 }
 
 fn older_design() -> Design {
