@@ -27,6 +27,10 @@ fn objection_to(text: Str) -> Mistake? {
         message: "The face can't show “{sign}”. Write it in letters or plain digits.",
       }
     }
+
+    if is_right_to_left(sign) {
+      return Mistake { message: "The face reads left to right, so it can't show “{sign}”." }
+    }
   }
 
   none
@@ -37,6 +41,15 @@ fn objection_to(text: Str) -> Mistake? {
 fn is_dropped_number(sign: Char) -> Bool {
   unicode.category(sign) is :letter_number | :other_number
     or sign is '🔟' | '💯' | '↊' | '↋' | '㋀'..='㋋' | '㍘'..='㍰' | '㏠'..='㏾'
+}
+
+// Unicode keeps these ranges for right-to-left scripts. Most of those, such as Arabic, still write
+// their numbers from the left, but N'Ko and Adlam don't.
+fn is_right_to_left(sign: Char) -> Bool {
+  if unicode.is_digit(sign) { return unicode.script(sign) is :nko | :adlam }
+  unicode.is_letter(sign)
+    and Int(sign) is 0x590..=0x8ff | 0xfb1d..=0xfdff | 0xfe70..=0xfeff | 0x10800..=0x10fff
+      | 0x1e800..=0x1efff
 }
 
 pub fn read_saying(text: Str, blanks: [Blank]) -> Saying {
