@@ -1,4 +1,4 @@
-import test_tabs { becomes_true, css }
+import test_tabs { BrowserTab, becomes_true, css }
 import ../helpers { add_span, attributes, drawn, let_it_grow, open_at }
 import ../rules/lettering
 
@@ -100,4 +100,42 @@ test "the plan begins with the mark that tells a spreadsheet how its accents are
   file = tab.downloads()[0].body
   expect file.starts_with("\u{feff}from,phrase,letters\n")
   expect file.find_bytes("\n10:00,CAFÉ,R") is not none
+}
+
+const mirror = "Mirror it, to cut from the back"
+
+fn set_wide_outlines_mirrored(tab: BrowserTab) {
+  tab.click("Stencil")
+  tab.type("Width", "670")
+  tab.click("Outlines")
+  tab.click(mirror)
+}
+
+// Checks the controls, the picture that's printed, and the file that's downloaded.
+fn expect_settings(tab: BrowserTab, width: Int, style: Str, is_mirrored: Bool) {
+  let_it_grow(tab)
+  tab.click("Stencil")
+  expect tab.value("Width") == "{width}" and tab.is_checked(mirror) == is_mirrored
+  expect tab.texts(css(".segmented [aria-pressed='true']")) == [style]
+  scale = if is_mirrored { "scale(-1 1)" } else { "scale(1 1)" }
+  fill = if style == "Solid" { "#fff" } else { "none" }
+  expect (tab.attribute(css(".sheet > g"), "transform") else "").ends_with(scale)
+  expect tab.attribute(css(".sheet > g"), "fill") == fill
+  tab.click("Download the stencil")
+  file = tab.downloads().last()?.text() else panic("nothing was downloaded")
+  expect file.contains("width=\"{width}mm\"") and file.contains("{scale}\" fill=\"{fill}\"")
+}
+
+test "the settings outlast a reload, another example, and Undo" {
+  set_time_limit(120s)
+  tab = open_at(9, 0)
+  set_wide_outlines_mirrored(tab)
+  tab.reload()
+  expect_settings(tab, 670, "Outlines", true)
+  expect tab.texts(css("#measures")) == ["670 by 670.0 mm, with a letter every 50.0 mm"]
+  for button in ["Phrases", "Start from an example", "The station clock"] { tab.click(button) }
+
+  expect_settings(tab, 670, "Outlines", true)
+  tab.click("Undo")
+  expect_settings(tab, 670, "Outlines", true)
 }
