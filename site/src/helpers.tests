@@ -1,6 +1,7 @@
 import json
 import test_tabs { BrowserTab, becomes_true, css, open_blank_tab, wait }
-import ./rules/design { Design }
+import ./rules/design { Design, first_design }
+import ./rules/wording { Hourly }
 
 // Opens the page at this time of day in UTC, and waits for the clock to grow.
 pub fn open_at(
@@ -17,6 +18,15 @@ pub fn open_at(
   tab.visit(address)
   let_it_grow(tab)
   tab
+}
+
+// The clock has one word, so that it grows quickly.
+pub fn small_design() -> Design {
+  var small = first_design()
+  small.recipe.wording.hourly = [Hourly { from: 0, saying: "tea" }]
+  small.recipe.wording.spans = []
+  small.recipe.names = []
+  small
 }
 
 // Opens the page in a browser that has this design saved.
@@ -84,4 +94,11 @@ pub fn add_span(tab: BrowserTab, from: Str, until: Str, saying: Str) {
   tab.type("Until", until)
   tab.click("Save")
   let_it_grow(tab)
+}
+
+pub fn link_from(tab: BrowserTab) -> Text {
+  tab.click("Copy a link")
+  wait(100ms)
+  link = tab.copied() else panic("nothing was copied")
+  "/#{link.cut('#').1 else ""}"
 }

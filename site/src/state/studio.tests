@@ -1,20 +1,12 @@
-import json
 import random
-import test_tabs { BrowserTab, css, open_blank_tab }
+import test_tabs { BrowserTab, css }
+import ../helpers { open_saved, small_design }
 import ../rules/design { Finish }
-import ../rules/wording { Hourly }
 
 with test_tabs
 
-// The clock has one word, so that it grows quickly.
 fn open_colors() -> BrowserTab {
-  var small = first_design()
-  small.recipe.wording.hourly = [Hourly { from: 0, saying: "tea" }]
-  small.recipe.wording.spans = []
-  small.recipe.names = []
-  tab = open_blank_tab()
-  tab.store(:local, "design", json.encode(small))
-  tab.visit("/")
+  tab = open_saved(small_design())
   tab.click("Shape & names")
   tab
 }

@@ -1,7 +1,6 @@
 import test_tabs { BrowserTab, css }
-import ../helpers { drawn, let_it_grow, lit, open_at, open_saved, rows }
-import ../rules/design { first_design }
-import ../rules/wording { Hourly, Name }
+import ../helpers { drawn, let_it_grow, lit, open_at, open_saved, rows, small_design }
+import ../rules/wording { Name }
 
 with test_tabs
 
@@ -125,11 +124,8 @@ test "a name stays hidden when its correction is turned down" {
   expect tab.is_disabled("Undo")
 }
 
-// The clock has few words, so that it grows quickly.
 fn open_hiding(names: [Name]) -> BrowserTab {
-  var small = first_design()
-  small.recipe.wording.hourly = [Hourly { from: 0, saying: "tea" }]
-  small.recipe.wording.spans = []
+  var small = small_design()
   small.recipe.names = names
   tab = open_saved(small)
   tab.click("Shape & names")

@@ -1,16 +1,9 @@
-import test_tabs { BrowserTab, becomes_true, css, wait }
-import ../helpers { add_span, lit, open_at, rows }
+import test_tabs { becomes_true, css, wait }
+import ../helpers { add_span, link_from, lit, open_at, rows }
 import ../rules/design { first_design }
 import ../rules/wording { Hourly, Span }
 
 with test_tabs
-
-fn link_from(tab: BrowserTab) -> Text {
-  tab.click("Copy a link")
-  wait(100ms)
-  link = tab.copied() else panic("nothing was copied")
-  "/#{link.cut('#').1 else ""}"
-}
 
 test "a link shows a friend the same clock, which they can go on to edit" {
   set_time_limit(120s)

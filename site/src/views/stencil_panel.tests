@@ -1,5 +1,9 @@
+import json
+import random
 import test_tabs { BrowserTab, becomes_true, css }
-import ../helpers { add_span, attributes, drawn, let_it_grow, open_at }
+import ../helpers {
+  add_span, attributes, drawn, let_it_grow, link_from, open_at, open_saved, small_design,
+}
 import ../rules/lettering
 
 with test_tabs
@@ -137,5 +141,86 @@ test "the settings outlast a reload, another example, and Undo" {
 
   expect_settings(tab, 670, "Outlines", true)
   tab.click("Undo")
+  expect_settings(tab, 670, "Outlines", true)
+}
+
+// Opening two tabs is slow, so this draws a few long sessions in place of many short ones.
+test "each tab's stencil has the settings that were last chosen in any tab, whatever else is done" {
+  set_time_limit(120s)
+  var rng = random.new(each(0..3))
+  tabs = [open_saved(small_design()), open_saved(small_design())]
+  var width = 300, style = "Solid", is_mirrored = false
+  for _ in 0..25 {
+    tab = tabs[rng.below(2)]
+    tab.click("Stencil")
+    match rng.below(7) {
+      0 => {
+        width = 100 + 10 * rng.below(91)
+        tab.type("Width", "{width}")
+      }
+      1 => {
+        style = ["Solid", "Outlines"][rng.below(2)]
+        tab.click(style)
+      }
+      2 => {
+        is_mirrored = not is_mirrored
+        tab.click(mirror)
+      }
+      3 | 4 => tab.reload()
+      5 => tab.click("Regrow")
+      else => if not tab.is_disabled("Undo") { tab.click("Undo") }
+    }
+
+    for seen in tabs { expect_settings(seen, width, style, is_mirrored) }
+  }
+}
+
+test "the settings make no step for Undo, and aren't in a link" {
+  set_time_limit(120s)
+  tab = open_at(9, 0)
+  link = link_from(tab)
+  set_wide_outlines_mirrored(tab)
+  expect tab.is_disabled("Undo")
+  expect link_from(tab) == link
+  friend = open_at(9, 0, address: link, browser: "phone")
+  friend.click("Edit a copy")
+  expect_settings(friend, 300, "Solid", false)
+}
+
+test "the settings stay when a link replaces the clock" {
+  tab = open_saved(small_design())
+  set_wide_outlines_mirrored(tab)
+  var gift = small_design()
+  gift.recipe.shape = :heart
+  tab.visit("/#clock={gift.code()}")
+  tab.click("Edit a copy")
+  tab.click("Replace")
+  expect_settings(tab, 670, "Outlines", true)
+}
+
+test "settings that can't be read give way to the first ones, and the design is left alone" {
+  set_time_limit(120s)
+  tab = open_saved(small_design())
+  set_wide_outlines_mirrored(tab)
+  saved = tab.stored(:local, "stencil") else panic("nothing was saved")
+  for damaged in [saved.first_bytes(9), saved.replace("670", "5"), saved.replace("cuts", "knit")] {
+    tab.store(:local, "stencil", damaged)
+    tab.reload()
+    expect_settings(tab, 300, "Solid", false)
+  }
+
+  tab.click("Outlines")
+  tab.reload()
+  expect_settings(tab, 300, "Outlines", false)
+  expect tab.stored(:local, "design") == json.encode(small_design())
+}
+
+test "settings that the browser can't save last while the page is open" {
+  set_time_limit(120s)
+  tab = open_saved(small_design())
+  tab.set_storage_full(true)
+  set_wide_outlines_mirrored(tab)
+  for button in ["Regrow", "Full screen", "Back to the workshop"] { tab.click(button) }
+
   expect_settings(tab, 670, "Outlines", true)
 }
