@@ -1,5 +1,6 @@
 // The files for building a real clock: a stencil of its face, and a plan of which letters to light.
 import csv
+import json { Json }
 import markup
 import ./drawing
 import ./face { Face, Grid, Run }
@@ -15,8 +16,11 @@ pub table Style | title: Str | purpose: Str | plate: Literal | hole: Literal    
   cuts          | "Outlines" | "A closed line round each hole, for a laser or a craft cutter." | "none" | "none" | "#f00"
 }
 
+pub Style is Json
+
 // `width` is the whole plate's, in millimeters.
 pub data Options { width: Width = 300, style: Style = :mask, is_mirrored: Bool = false }
+pub Options is Json
 
 pub fn Options.millimeters(self, length: Int, plate: Plate) -> Text {
   (F64(length * @width) / F64(plate.width())).to_fixed(1)

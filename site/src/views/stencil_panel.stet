@@ -5,10 +5,11 @@ import ../rules/drawing
 import ../rules/grow { Grown }
 import ../rules/shapes { pitch }
 import ../rules/stencil { Options, Style }
+import ../state/cutting
 import ../state/studio
 import ./clock_face { Glyph }
 
-pub view StencilPanel(grown: Grown, edit options: Options) {
+pub view StencilPanel(grown: Grown, options: Options) {
   live plain_letters = stencil.plain_letters(grown.face)
 
   <section>
@@ -17,7 +18,7 @@ pub view StencilPanel(grown: Grown, edit options: Options) {
       "Its letters have little bridges, so the middle of an O stays put when it's cut."
     </p>
     <div class="stack">
-      <Settings grown={grown} options={edit @options}/>
+      <Settings grown={grown} options={options}/>
       if not @plain_letters.is_empty() {
         <p class="alert warning">
           "The stencil alphabet has no {@plain_letters.join(" ")}. "
@@ -28,7 +29,7 @@ pub view StencilPanel(grown: Grown, edit options: Options) {
         <button
           class="primary"
           disabled={studio.is_growing}
-          on.click={Files.download(stencil_file(grown, @options))}
+          on.click={Files.download(stencil_file(grown, options))}
         >
           <Icon name={icons.download}/>"Download the stencil"
         </button>
@@ -50,16 +51,16 @@ pub view StencilPanel(grown: Grown, edit options: Options) {
   </section>
 }
 
-view Settings(grown: Grown, edit options: Options) {
+view Settings(grown: Grown, options: Options) {
   <div>
     <div class="segmented">
       for style in Style.all {
-        <button aria-pressed={style == @options.style} on.click={@options.style = style}>
+        <button aria-pressed={style == options.style} on.click={cutting.set_style(style)}>
           {style.title}
         </button>
       }
     </div>
-    <p class="purpose muted">{@options.style.purpose}</p>
+    <p class="purpose muted">{options.style.purpose}</p>
   </div>
   <label>
     "Width"
@@ -69,15 +70,21 @@ view Settings(grown: Grown, edit options: Options) {
       min="100"
       max="1000"
       step="10"
-      value={edit @options.width}
+      value={options.width}
+      on.input={cutting.set_width(value)}
     />
     <small id="measures">
-      "{@options.width} by {@options.millimeters(grown.plate.height(), grown.plate)} mm, "
-      "with a letter every {@options.millimeters(pitch, grown.plate)} mm"
+      "{options.width} by {options.millimeters(grown.plate.height(), grown.plate)} mm, "
+      "with a letter every {options.millimeters(pitch, grown.plate)} mm"
     </small>
   </label>
   <label>
-    <input type="checkbox" role="switch" checked={edit @options.is_mirrored}/>
+    <input
+      type="checkbox"
+      role="switch"
+      checked={options.is_mirrored}
+      on.change={cutting.set_mirrored(checked)}
+    />
     "Mirror it, to cut from the back"
   </label>
 }

@@ -125,8 +125,12 @@ fn expect_settings(tab: BrowserTab, width: Int, style: Str, is_mirrored: Bool) {
   fill = if style == "Solid" { "#fff" } else { "none" }
   expect (tab.attribute(css(".sheet > g"), "transform") else "").ends_with(scale)
   expect tab.attribute(css(".sheet > g"), "fill") == fill
+
+  // A download waits its turn if there have just been ten others.
+  earlier = tab.downloads().size
   tab.click("Download the stencil")
-  file = tab.downloads().last()?.text() else panic("nothing was downloaded")
+  expect becomes_true(5s, () => tab.downloads().size > earlier)
+  file = tab.downloads()[earlier].text()
   expect file.contains("width=\"{width}mm\"") and file.contains("{scale}\" fill=\"{fill}\"")
 }
 
@@ -215,9 +219,14 @@ test "settings that can't be read give way to the first ones, and the design is 
   expect tab.stored(:local, "design") == json.encode(small_design())
 }
 
-test "settings that the browser can't save last while the page is open" {
+test "settings that the browser can't save last while the page is open, over any that it did" {
   set_time_limit(120s)
   tab = open_saved(small_design())
+  if each(false, true) {
+    tab.click("Stencil")
+    tab.type("Width", "450")
+  }
+
   tab.set_storage_full(true)
   set_wide_outlines_mirrored(tab)
   for button in ["Regrow", "Full screen", "Back to the workshop"] { tab.click(button) }

@@ -1,6 +1,6 @@
 // The screen on which a clock is designed.
 import widgets/tabs
-import ../rules/stencil { Options }
+import ../state/cutting
 import ../state/dial
 import ../state/studio
 import ./clock_face { ClockFace, Marks }
@@ -19,9 +19,8 @@ table Panel | title: Str      | marks: Marks {
   stencil   | "Stencil"       | :bare
 }
 
-// These outlast the view, which goes while the clock has the screen.
+// This outlasts the view, which goes while the clock has the screen.
 var panel = Panel.phrases
-var options = Options {}
 
 pub view Workshop() {
   <main class="studio">
@@ -34,7 +33,7 @@ pub view Workshop() {
       <Wall>
         view picture(grown) {
           if @panel == :stencil {
-            <StencilPreview grown={grown} options={@options}/>
+            <StencilPreview grown={grown} options={cutting.options}/>
           } else {
             <ClockFace
               grown={grown}
@@ -63,7 +62,7 @@ pub view Workshop() {
           :face => <FacePanel/>
           :fit => if studio.growth is :grown(grown) { <FitPanel face={grown.face}/> }
           :stencil => if studio.growth is :grown(grown) {
-            <StencilPanel grown={grown} options={edit @options}/>
+            <StencilPanel grown={grown} options={cutting.options}/>
           }
         }
       </tabs.Panel>
