@@ -10,6 +10,7 @@ It's written in Stet, whose pages are experimental, and has only been tried in C
 - **Shape & names.** Choose one of six shapes, a color, and names to hide. **Regrow** lays out the same words another way.
 - **How it fits** shows which words were reused, and where they overlap.
 - **Stencil** prints the face or downloads it as an SVG at its real size. There's also a CSV of which letters to light when. The browser remembers the width, style and mirroring, as they were last set in any tab. They're no part of the design, so links, Undo and replacing the clock leave them alone. If they can't be read, they start at 300 mm, Solid and not mirrored. If they can't be saved, the page says so, and they last while it's open.
+- **Keep this face,** in the Stencil tab, fixes the plate, every letter and the places of the hidden names, so that you can go on changing what a clock says after you've cut it. Regrow, the shapes, the hidden names and the examples are then off. **Let it regrow** asks first, and grows the present phrases as if the face had never been kept. Keeping is part of the design, so it's saved and shared, and each of the two is one step for Undo.
 - **Full screen** shows just the clock, and **Copy a link** shares it, names and all. Your design is saved in the browser.
 - **Undo** goes back through every design that the tab has shown, including changes made in another tab, until it's closed or reloaded.
 
@@ -24,8 +25,16 @@ It's written in Stet, whose pages are experimental, and has only been tried in C
 7. A link or a saved design always grows the same face.
 8. A sign for a number that the face would drop is refused. That's ½, ², Ⅸ, ① and the like, and also the emoji 🔟 and 💯.
 9. A letter of a script that's written right to left, such as Hebrew or Arabic, is refused. So are the digits of N'Ko and Adlam, whose numbers run that way too.
+10. From keeping a face until you let it go, undo the keeping or replace the clock, no letter changes or moves, whatever is done in any tab. With the same settings, its stencil is the same.
+11. On a kept face, a change to the words is accepted exactly when all 1,440 minutes can then be lit under rules 1 to 5. So a line that never shows needn't fit, and a line can't be moved or removed if that uncovers a phrase that doesn't.
+12. A kept face lights each phrase in the first of these ways that works for all of it. In the last two, each word takes the first place, in reading order, that can follow the word before.
+    - In the same letters as when it was kept, if the clock said that phrase then.
+    - With each word in a place where that same word was lit then.
+    - With each word wherever it reads across, even in spare letters or inside a longer word.
 
 Rules 8 and 9 hold wherever words are typed. The message names the first such character, ahead of any other complaint about that text. What's refused isn't saved and makes no step for Undo, and a hidden name stays if its correction is refused. An older design that has such a character opens with the same face, and that line or name stays until it's removed or rewritten. Save refuses such a line, but entering a name unchanged does nothing.
+
+A refusal under rule 11 comes after any other complaint, and appears where the change was made. It saves nothing and makes no step for Undo. It gives the first such minute from 00:00, on the 24-hour clock as in the lighting plan, with its phrase and the first word at which that can't be lit in any way. If the day lights letters that were never lit when the face was kept, the Stencil tab lists them. A link whose kept face can't say its own phrases has no clock in it, and such a saved design gives way to the first one.
 
 Apostrophes are dropped, including ‘, ´ and the other marks that get typed for one, though an older design keeps the split that those made until its line is saved again. Any other punctuation or symbol, apart from &, ends a word. A digit from the emoji keyboard is drawn as a plain one. A small i always becomes I, so for a Turkish İ, type the capital.
 
