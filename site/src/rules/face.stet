@@ -1,12 +1,15 @@
 // A clock's face, and the rules that every face keeps. The search that lays out the letters only
 // proposes a Layout. Nothing is drawn until `Face.of` has accepted it.
+import json { Json }
 import ./spelling { Letter, Phrase, Word }
 
 // A cell that the shape leaves out is none.
 pub data Grid { rows: List<List<Letter?>> }
+pub Grid is Json
 
 // A line of cells, which starts at its top left.
 pub data Run { row: u8, column: u8, size: u8, is_down: Bool = false }
+pub Run is Json
 
 pub data Layout {
   grid: Grid,

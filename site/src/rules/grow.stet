@@ -13,7 +13,7 @@ part proofs/grow
 
 pub const most_names = 12
 pub const most_columns = 40
-const fewest_columns = 3
+pub const fewest_columns = 3
 
 // How long the search keeps at one size. Each try costs the number of pieces times that of cells.
 const effort = 60_000_000
@@ -137,7 +137,7 @@ fn lay_out(
 }
 
 // Numbers things from zero, in the order that they're first seen.
-fn numbers_for<T: Key + Copy + Owned>(things: [T], edit numbers: Map<T, Int>) -> List<Int> {
+pub fn numbers_for<T: Key + Copy + Owned>(things: [T], edit numbers: Map<T, Int>) -> List<Int> {
   proved require is_numbering(numbers)
   claim is_numbering(numbers)
   claim every thing, number in old numbers { numbers.get(thing) == number }

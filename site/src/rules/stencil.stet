@@ -8,6 +8,7 @@ import ./grow { Grown }
 import ./lettering
 import ./shapes { Plate }
 import ./spelling { Letter }
+import ./wording
 
 pub type Width = Int where 100 <= it <= 1000
 
@@ -74,9 +75,8 @@ pub fn lighting_plan(face: Face) -> Text {
   plan.write_row(["from", "phrase", "letters"])
   for minute, runs in face.lit {
     if minute > 0 and runs == face.lit[minute - 1] { continue }
-    from = "{(minute / 60).zero_pad(2)}:{(minute % 60).zero_pad(2)}"
     cells = runs.map(run => place_of(run, face.grid)).join(" ")
-    plan.write_row([from, spelling.text_of(face.day[minute]), cells])
+    plan.write_row([wording.clock_time(minute), spelling.text_of(face.day[minute]), cells])
   }
 
   plan.take_text()

@@ -40,6 +40,9 @@ pub Wording is Json
 // The line of a Wording that speaks at some minute, by its position in its list.
 pub type Speaker = span(Int) | hourly(Int)
 
+// The same in every locale, as in 08:05 or 17:00.
+pub fn clock_time(minute: Int) -> Text { "{(minute / 60).zero_pad(2)}:{(minute % 60).zero_pad(2)}" }
+
 pub fn Span.length(self) -> Int {
   claim 0 < result < minutes_in_day and (@from + result) % minutes_in_day == @until
 
