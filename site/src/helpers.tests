@@ -1,6 +1,8 @@
 import json
 import test_tabs { BrowserTab, becomes_true, css, open_blank_tab, wait }
 import ./rules/design { Design, first_design }
+import ./rules/grow
+import ./rules/keeping { Kept }
 import ./rules/wording { Hourly }
 
 // Opens the page at this time of day in UTC, and waits for the clock to grow.
@@ -27,6 +29,11 @@ pub fn small_design() -> Design {
   small.recipe.wording.spans = []
   small.recipe.names = []
   small
+}
+
+pub fn with_face_kept(take design: Design) -> Design {
+  grown = grow.grow(design.recipe) else panic("it didn't fit")
+  Design { ..design, kept: Kept(grown.face) }
 }
 
 // Opens the page in a browser that has this design saved.

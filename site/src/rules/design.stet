@@ -3,6 +3,8 @@ import codec
 import json { Json }
 import ./examples { Example }
 import ./grow { Recipe }
+import ./keeping { Kept }
+import ./wording { Wording }
 
 pub table Finish | title: Str {
   ink            | "Ink"
@@ -14,7 +16,8 @@ pub table Finish | title: Str {
 
 pub Finish is Json
 
-pub data Design { recipe: Recipe, finish: Finish }
+// Unless a face is kept, one is grown from the recipe.
+pub data Design { recipe: Recipe, finish: Finish, kept: Kept? = none }
 pub Design is Json
 
 pub fn first_design() -> Design {
@@ -29,10 +32,24 @@ pub fn first_design() -> Design {
   }
 }
 
+// Fails with a Mistake if a face is kept that can't say the new words.
+pub fn Design.reword(edit self, take wording: Wording) {
+  recipe = Recipe { ..@recipe, wording }
+  if @kept is some(kept) { _ = kept.clock(recipe) }
+  @recipe = recipe
+}
+
 // A whole design as text that can go in a link.
 pub fn Design.code(self) -> Text { codec.base64_url(json.encode(self)) }
 
 pub fn from_code(code: Str) -> Design? {
   bytes = try codec.from_base64(code)
-  json.try_decode<Design>(try bytes.utf8())
+  from_json(try bytes.utf8())
+}
+
+// This is none for a design whose kept face can't say its own phrases.
+pub fn from_json(text: Str) -> Design? {
+  found = try json.try_decode<Design>(text)
+  if found.kept is some(kept) { _ = kept.clock(found.recipe) catch _ { return none } }
+  found
 }

@@ -2,11 +2,18 @@
 import storage
 import extra/undo { History }
 import ../rules/design { Design, first_design }
+import ../rules/grow { Recipe }
 import ../rules/timetable
 import ./growing
 
 var history = History<Design>.new()
-live saved = storage.slot("design", first_design(), on.outside_change: follow_other_tab())
+
+live saved = storage.slot(
+  "design",
+  first_design(),
+  from_text: design.from_json,
+  on.outside_change: follow_other_tab(),
+)
 
 // The design that the history leads up to. It's still here when another tab replaces the saved one.
 var latest = @saved.value
@@ -15,15 +22,16 @@ pub live can_undo = @history.can_undo()
 pub live can_redo = @history.can_redo()
 pub live current = @saved.value
 pub live recipe = @current.recipe
+pub live is_kept = @current.kept is not none
 pub live finish = @current.finish
 pub live stretches = timetable.stretches(@recipe.wording)
 
-live nursery = growing.nursery(@recipe)
+live nursery = growing.nursery(@recipe, @current.kept)
 pub live growth = @nursery.growth
 pub live is_growing = @nursery.is_growing
 
-// Makes one step for Undo, and saves it.
-pub fn change(make_change: fn(edit Design)) {
+// Makes one step for Undo, and saves it. A change that fails does neither.
+pub fn change<E>(make_change: fn(edit Design) fails E) fails E {
   @saved.read_again()
   @history.change(edit @latest, make_change)
   @saved.set(@latest)
@@ -43,4 +51,10 @@ fn follow_other_tab() {
   @history.change(edit @latest, it => it = theirs)
 }
 
-pub fn regrow() { change(it => it.recipe.seed = it.recipe.seed +% 1) }
+// For a change that would move the letters. Its controls are off while a face is kept, but another
+// tab may have only just kept it.
+pub fn rearrange(make_change: fn(edit Recipe)) {
+  change(it => if it.kept is none { make_change(edit it.recipe) })
+}
+
+pub fn regrow() { rearrange(it => it.seed = it.seed +% 1) }

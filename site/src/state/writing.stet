@@ -1,4 +1,4 @@
-// Changes to the phrases.
+// Changes to the phrases. Each fails with a Mistake if a face is kept that can't say the new day.
 import widgets/dialog
 import ../rules/entries
 import ../rules/examples { Example }
@@ -6,15 +6,14 @@ import ../rules/lines { Line }
 import ./dial
 import ./studio
 
-// Fails with a Mistake if the line clashes with another.
+// Also fails if the line clashes with another.
 pub fn save(line: Line, replaced: Line?) {
-  wording = lines.with_line(studio.recipe.wording, line, replaced)
-  studio.change(it => it.recipe.wording = wording)
+  studio.change(it => it.reword(lines.with_line(it.recipe.wording, line, replaced)))
   try_out(line)
 }
 
 pub fn remove(line: Line) {
-  studio.change(it => it.recipe.wording = lines.without_line(it.recipe.wording, line))
+  studio.change(it => it.reword(lines.without_line(it.recipe.wording, line)))
 }
 
 // Turns the clock to a time when the line is said.
@@ -23,10 +22,14 @@ pub fn try_out(line: Line) {
   dial.show(minute)
 }
 
-// Fails with a Mistake if the text can't be a name.
+// Also fails if the text can't be a name.
 pub fn rename_hour(hour: Int, text: Str) {
   name = entries.read_name(text)
-  studio.change(it => it.recipe.wording.hour_names[hour % 12] = name)
+  studio.change(it => {
+    var wording = it.recipe.wording
+    wording.hour_names[hour % 12] = name
+    it.reword(wording)
+  })
 }
 
 pub action start_from(example: Example) {
@@ -40,5 +43,5 @@ pub action start_from(example: Example) {
     }
   }
 
-  studio.change(it => it.recipe.wording = example.wording())
+  studio.rearrange(it => it.wording = example.wording())
 }

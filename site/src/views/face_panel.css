@@ -1,3 +1,6 @@
+.fixed-names { flex-wrap: wrap; height: auto }
+.fixed-names input { flex: 1; width: 0 }
+
 .tiles { display: grid; grid-auto-flow: column; grid-auto-columns: minmax(0, 1fr); gap: 0.4rem }
 
 .tiles button {
@@ -11,7 +14,7 @@
   font-size: 0.8rem;
 }
 
-.tiles button:hover { background: var(--muted) }
+.tiles button:enabled:hover { background: var(--muted) }
 .tiles button[aria-pressed="true"] { border-color: var(--primary); box-shadow: 0 0 0 1px var(--primary) }
 .tiles svg { width: 2.4rem; height: 2.4rem; fill: var(--muted-foreground) }
 .tiles [aria-pressed="true"] svg { fill: var(--primary) }

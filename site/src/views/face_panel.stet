@@ -23,7 +23,8 @@ view Shapes() {
         <button
           class="plain"
           aria-pressed={shape == studio.recipe.shape}
-          on.click={studio.change(it => it.recipe.shape = shape)}
+          disabled={studio.is_kept}
+          on.click={studio.rearrange(it => it.shape = shape)}
         >
           <svg viewBox={plate.view_box()} aria-hidden="true">
             <path d={drawing.path_of(plate.outline)}/>
@@ -42,7 +43,7 @@ view Names() {
   fn hide(chosen: [combobox.Option]) {
     (names, refusal) = entries.read_names(chosen.map(chip => chip.label), studio.recipe.names)
     @mistake = refusal
-    studio.change(it => it.recipe.names = names)
+    studio.rearrange(it => it.names = names)
   }
 
   <section>
@@ -51,16 +52,24 @@ view Names() {
       "They run across or down among the spare letters, and never light up. "
       "They're only circled here."
     </p>
-    <combobox.MultiSelect
-      aria-label="Names to hide"
-      placeholder="Add a name"
-      allows_custom={true}
-      options={[]}
-      no_options=""
-      chosen={@chips}
-      on.change={hide(value)}
-    />
-    if @mistake is some(mistake) { <p class="danger" role="alert">{mistake.message}</p> }
+    // Even in a field that's off, a click on a chip would take it out to be corrected.
+    if studio.is_kept {
+      <div class="input fixed-names">
+        for at, name in studio.recipe.names key at { <span class="badge">{name}</span> }
+        <input aria-label="Names to hide" disabled/>
+      </div>
+    } else {
+      <combobox.MultiSelect
+        aria-label="Names to hide"
+        placeholder="Add a name"
+        allows_custom={true}
+        options={[]}
+        no_options=""
+        chosen={@chips}
+        on.change={hide(value)}
+      />
+      if @mistake is some(mistake) { <p class="danger" role="alert">{mistake.message}</p> }
+    }
   </section>
 }
 

@@ -1,12 +1,18 @@
+import ../rules/design { Design }
 import ../state/studio
 import ../state/writing
 
 pub view HourNames() {
   var complaint = ""
 
+  // What a kept face couldn't say only stands until the design changes.
+  var tried_on: Design? = none
+  live is_stale = @tried_on is some(tried) and tried.kept is not none and tried != studio.current
+
   fn rename(hour: Int, text: Str) {
     @complaint = ""
     writing.rename_hour(hour, text) catch mistake { @complaint = mistake.message }
+    @tried_on = studio.current
   }
 
   <section>
@@ -26,6 +32,6 @@ pub view HourNames() {
         </div>
       }
     </div>
-    if not @complaint.is_empty() { <p class="danger" role="alert">{@complaint}</p> }
+    if not @complaint.is_empty() and not @is_stale { <p class="danger" role="alert">{@complaint}</p> }
   </section>
 }

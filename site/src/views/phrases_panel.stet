@@ -1,6 +1,7 @@
 // The household's phrases.
 import icons { Icon }
 import widgets/menus
+import ../rules/design { Design }
 import ../rules/examples { Example }
 import ../rules/lines { Line }
 import ../rules/wording { Speaker }
@@ -63,7 +64,7 @@ pub view PhrasesPanel() {
 
 view Examples() {
   <div class="examples">
-    <menus.Menu class="small">
+    <menus.Menu class="small" disabled={studio.is_kept}>
       view label() { "Start from an example" <Icon name={icons.chevron_down}/> }
       for example in Example.all {
         <menus.MenuItem aria-label={example.title} on.click={writing.start_from(example)}>
@@ -76,6 +77,13 @@ view Examples() {
 
 view LineRow(when: Str, line: Line, speaker: Speaker, can_go: Bool = true, on.edit) {
   live is_heard = studio.stretches.any(stretch => stretch.speaker == speaker)
+
+  // Why the line couldn't be removed, which only stands until the design changes.
+  var refusal: (Text, Design)? = none
+
+  fn remove() {
+    writing.remove(line) catch mistake { @refusal = (mistake.message, studio.current) }
+  }
 
   <li class.speaking={studio.recipe.wording.speaker_at(dial.shown) == speaker}>
     <button
@@ -96,10 +104,13 @@ view LineRow(when: Str, line: Line, speaker: Speaker, can_go: Bool = true, on.ed
       <button
         class="ghost icon small"
         aria-label="Remove {line.saying()}"
-        on.click={writing.remove(line)}
+        on.click={remove()}
       >
         <Icon name={icons.x}/>
       </button>
+    }
+    if @refusal is some((message, about)) and about == studio.current {
+      <p class="danger" role="alert">{message}</p>
     }
   </li>
 }

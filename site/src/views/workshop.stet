@@ -57,6 +57,11 @@ pub view Workshop() {
         view label(item) { {item.title} }
       </tabs.Tabs>
       <tabs.Panel id="panels">
+        if studio.is_kept {
+          <p id="kept" class="alert" role="status">
+            "This face is kept, so its letters stay where they are. You can still change what it says."
+          </p>
+        }
         match @panel {
           :phrases => <PhrasesPanel/>
           :face => <FacePanel/>

@@ -1,0 +1,190 @@
+// What a kept face can be made to say. Each test starts from the first design.
+import json
+import test_tabs { BrowserTab, becomes_true, css }
+import ./helpers {
+  add_span, let_it_grow, link_from, lit, open_at, open_saved, rows, with_face_kept,
+}
+import ./rules/design { first_design }
+
+with test_tabs
+
+const first_rows = "ITSHOESFARIN TOOQUARTERVA GONEARLYGTYN WAYBITHALFTA PASTEATIMEHT TONEATWOFIVE "
+  + "OSCAREIGHTEN SEVENINESIXR THREEFOURNOW ELEVENTWELVE OCLOCKTRTSNH BEDTIMETCTST"
+
+fn open_kept() -> BrowserTab { open_saved(with_face_kept(first_design())) }
+
+fn complaints(tab: BrowserTab, place: Str = "body") -> List<Text> {
+  tab.texts(css("{place} .danger[role=alert]"))
+}
+
+fn download(tab: BrowserTab, button: Str) -> Text {
+  earlier = tab.downloads().size
+  tab.click("Stencil")
+  tab.click(button)
+  expect becomes_true(5s, () => tab.downloads().size > earlier)
+  tab.click("Phrases")
+  tab.downloads()[earlier].text()
+}
+
+fn plan(tab: BrowserTab) -> Text { download(tab, "Download the lighting plan") }
+
+fn lit_at(tab: BrowserTab, hour: Int, minute: Int) -> Text {
+  tab.type("Time of day", "{hour * 60 + minute}")
+  lit(tab)
+}
+
+fn move(tab: BrowserTab, saying: Str, from: Str, until: Str) {
+  tab.click("Change {saying}")
+  tab.type("From", from)
+  tab.type("Until", until)
+  tab.click("Save")
+  let_it_grow(tab)
+}
+
+fn add_hourly(tab: BrowserTab, minute: Int, saying: Str) {
+  tab.click("Add an hourly phrase")
+  tab.type("What you say", saying)
+  tab.type("From this many minutes past", "{minute}")
+  tab.click("Save")
+}
+
+fn rename(tab: BrowserTab, hour: Int, name: Str) {
+  tab.type("Word for {hour}", name)
+  tab.press("enter")
+}
+
+test "new phrases light their words where those were lit before, if all of them can be" {
+  set_time_limit(120s)
+  tab = open_kept()
+  add_span(tab, "13:00", "13:10", "it's one")
+  expect plan(tab).contains("\n13:00,ITS ONE,R1L1-L3 R6L2-L4\n")
+  tab.click("Change it's one")
+  tab.type("What you say", "one tea")
+  tab.click("Save")
+  expect plan(tab).contains("\n13:00,ONE TEA,R3L2-L4 R5L4-L6\n")
+  add_hourly(tab, 8, "it's gone [hour]")
+  expect plan(tab).contains("\n01:08,ITS GONE ONE,R1L1-L3 R3L1-L4 R6L2-L4\n")
+  expect lit_at(tab, 1, 8) == "ITS GONE ONE"
+  expect rows(tab).join(" ") == first_rows
+}
+
+test "a phrase that's removed and written again, for another time, lights the same letters" {
+  set_time_limit(120s)
+  tab = open_kept()
+  tab.click("Remove shoes on now")
+  tab.reload()
+  add_span(tab, "14:00", "14:10", "Shoes on, now!")
+  expect plan(tab).contains("\n14:00,SHOES ON NOW,R1L3-L7 R3L2-L3 R9L10-L12\n")
+}
+
+test "a special time that doesn't fit is refused, and the dialog keeps its text" {
+  set_time_limit(120s)
+  tab = open_kept()
+  saved = tab.stored(:local, "design")
+  for (saying, phrase, word) in [
+    ("it's bedtime now", "ITS BEDTIME NOW", "NOW"),
+    ("it's eleven twelve", "ITS ELEVEN TWELVE", "TWELVE"),
+    ("it's past tea", "ITS PAST TEA", "TEA"),
+    ("a car", "A CAR", "CAR"),
+  ] {
+    add_span(tab, "13:00", "13:10", saying)
+    expect complaints(tab, "dialog")
+      == ["At 13:00 this face can't say {phrase}. There's no place for {word}."]
+    expect tab.value("What you say") == saying
+    tab.click("Cancel")
+  }
+
+  expect tab.stored(:local, "design") == saved
+  expect tab.is_disabled("Undo")
+}
+
+test "the page's other complaints come first" {
+  set_time_limit(120s)
+  tab = open_kept()
+  add_hourly(tab, 50, "zzz")
+  expect complaints(tab) == ["“it's nearly [next]” already starts at that minute."]
+  tab.type("From this many minutes past", "55")
+  tab.click("Save")
+  expect complaints(tab) == ["At 01:55 this face can't say ZZZ. There's no place for ZZZ."]
+  tab.click("Cancel")
+  rename(tab, 12, "Ⅻ")
+  expect complaints(tab) == ["The face can't show “Ⅻ”. Write it in letters or plain digits."]
+}
+
+test "an hour's name or a removal is refused where it was tried, until the design changes" {
+  set_time_limit(120s)
+  tab = open_kept()
+  rename(tab, 12, "noon")
+  expect complaints(tab, "section:has(.names)")
+    == ["At 11:42 this face can't say ITS QUARTER TO NOON. There's no place for NOON."]
+  expect tab.value("Word for 12") == "twelve"
+  tab.click("Remove it's time to eat")
+  expect complaints(tab, "#spans li:nth-child(3)")
+    == ["At 12:42 this face can't say ITS QUARTER TO ONE. There's no place for ONE."]
+  expect tab.is_visible("Change it's time to eat") and tab.is_disabled("Undo")
+  add_span(tab, "12:40", "12:50", "eat")
+  expect complaints(tab) == []
+  rename(tab, 12, "ten")
+  expect lit_at(tab, 11, 42) == "ITS QUARTER TO TEN"
+}
+
+test "a line that never shows needn't fit, and can't be uncovered" {
+  set_time_limit(120s)
+  tab = open_kept()
+  add_span(tab, "16:40", "17:40", "time for cake")
+  expect tab.texts(css("li:has(.badge) .saying")) == ["time for cake"]
+  expect tab.is_visible("Never shows")
+  tab.click("Remove it's teatime")
+  expect complaints(tab)
+    == ["At 17:00 this face can't say TIME FOR CAKE. There's no place for FOR."]
+  expect tab.is_visible("Change it's teatime")
+  move(tab, "it's teatime", "17:00", "17:39")
+  expect complaints(tab, "dialog")
+    == ["At 17:39 this face can't say TIME FOR CAKE. There's no place for FOR."]
+}
+
+test "a kept face outlasts a reload, and goes with a link and a copy" {
+  set_time_limit(120s)
+  tab = open_kept()
+  move(tab, "shoes on now", "08:15", "08:30")
+  for button in ["Shape & names", "Berry"] { tab.click(button) }
+
+  tab.reload()
+  expect rows(tab, ".wall .finish-berry").join(" ") == first_rows
+  expect_kept(tab)
+  friend = open_at(8, 29, address: link_from(tab), browser: "phone")
+  expect rows(friend, ".big-clock").join(" ") == first_rows
+  expect lit(friend, ".big-clock") == "SHOES ON NOW"
+  friend.click("Edit a copy")
+  expect_kept(friend)
+  expect plan(friend) == plan(tab)
+}
+
+fn expect_kept(tab: BrowserTab) {
+  for panel in ["Stencil", "How it fits", "Phrases", "Shape & names"] {
+    tab.click(panel)
+    expect tab.has_text(css("#kept"), "This face is kept")
+  }
+
+  for control in ["Regrow", "Square", "Wide", "Tall", "Round", "Heart", "House"] {
+    expect tab.is_disabled(control)
+  }
+
+  tab.click(css(".badge", text: "Oscar"))
+  expect tab.texts(css(".badge")) == ["Nana", "Oscar", "Ivy"]
+  expect tab.is_disabled("Names to hide") and not tab.is_visible("Remove: Oscar")
+  tab.click("Phrases")
+  expect tab.is_disabled("Start from an example")
+}
+
+test "a link or a saved design whose kept face can't say its phrases has no clock in it" {
+  set_time_limit(120s)
+  var forged = with_face_kept(first_design())
+  forged.recipe.wording.spans[1].saying = "boots on now"
+  tab = open_at(8, 15, address: "/#clock={forged.code()}")
+  expect tab.is_visible("This link has no clock in it")
+  tab.store(:local, "design", json.encode(forged))
+  tab.visit("/")
+  let_it_grow(tab)
+  expect lit(tab) == "SHOES ON NOW" and not tab.is_disabled("Regrow")
+}
