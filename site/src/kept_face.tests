@@ -2,16 +2,23 @@
 import json
 import test_tabs { BrowserTab, becomes_true, css }
 import ./helpers {
-  add_span, let_it_grow, link_from, lit, open_at, open_saved, rows, with_face_kept,
+  add_span, let_it_grow, link_from, lit, open_at, open_saved, rows, small_design, with_face_kept,
 }
 import ./rules/design { first_design }
+import ./rules/grow
+import ./rules/wording { Span }
 
 with test_tabs
 
 const first_rows = "ITSHOESFARIN TOOQUARTERVA GONEARLYGTYN WAYBITHALFTA PASTEATIMEHT TONEATWOFIVE "
   + "OSCAREIGHTEN SEVENINESIXR THREEFOURNOW ELEVENTWELVE OCLOCKTRTSNH BEDTIMETCTST"
 
+// This is quicker than waiting for the page to grow the face, and keeping it there.
 fn open_kept() -> BrowserTab { open_saved(with_face_kept(first_design())) }
+
+fn keep(tab: BrowserTab) {
+  for button in ["Stencil", "Keep this face", "Phrases"] { tab.click(button) }
+}
 
 fn complaints(tab: BrowserTab, place: Str = "body") -> List<Text> {
   tab.texts(css("{place} .danger[role=alert]"))
@@ -53,6 +60,60 @@ fn rename(tab: BrowserTab, hour: Int, name: Str) {
   tab.press("enter")
 }
 
+test "keeping a face changes neither file, and moving a line then changes only the plan" {
+  set_time_limit(120s)
+  tab = open_at(9, 0)
+  (stencil, first_plan) = (download(tab, "Download the stencil"), plan(tab))
+  expect tab.count(css("#kept")) == 0
+  keep(tab)
+  expect tab.stored(:local, "design") == json.encode(with_face_kept(first_design()))
+  expect (download(tab, "Download the stencil"), plan(tab)) == (stencil, first_plan)
+  move(tab, "shoes on now", "08:15", "08:30")
+  expect rows(tab).join(" ") == first_rows
+  expect download(tab, "Download the stencil") == stencil
+  expect plan(tab).contains(
+    "\n08:12,ITS QUARTER PAST EIGHT,R1L1-L3 R2L4-L10 R5L1-L4 R7L6-L10\n"
+      + "08:15,SHOES ON NOW,R1L3-L7 R3L2-L3 R9L10-L12\n"
+  )
+}
+
+test "a face can't be kept while it's growing, or if it doesn't fit" {
+  set_time_limit(120s)
+  tab = open_saved(small_design())
+  for button in ["Stencil", "Regrow"] { tab.click(button) }
+
+  expect tab.is_disabled("Keep this face")
+  let_it_grow(tab)
+  expect not tab.is_disabled("Keep this face")
+  tab.click("Phrases")
+  add_span(tab, "09:00", "09:30", "z".repeat(41))
+  tab.click("Stencil")
+  expect tab.is_disabled("Keep this face")
+}
+
+test "letting a face regrow asks first, grows the present phrases, and is one step for Undo" {
+  set_time_limit(120s)
+  tab = open_kept()
+  move(tab, "shoes on now", "08:15", "08:30")
+  saved = tab.stored(:local, "design")
+  for button in ["Stencil", "Let it regrow", "Cancel"] { tab.click(button) }
+
+  expect tab.stored(:local, "design") == saved and tab.is_disabled("Regrow")
+  for button in ["Let it regrow", "Let it go", "Phrases"] { tab.click(button) }
+
+  let_it_grow(tab)
+  var moved = first_design()
+  moved.recipe.wording.spans[1] = Span { from: 495, until: 510, saying: "shoes on now" }
+  regrown = grow.grow(moved.recipe) else panic("it fits")
+  expect rows(tab) == regrown.face.grid.rows.map(row => row.filter_map(cell => cell).join(""))
+  expect rows(tab).join(" ") != first_rows
+  expect tab.stored(:local, "design") == json.encode(moved)
+  expect not tab.is_disabled("Regrow") and tab.count(css("#kept")) == 0
+  tab.click("Undo")
+  expect rows(tab).join(" ") == first_rows
+  expect lit_at(tab, 8, 29) == "SHOES ON NOW"
+}
+
 test "new phrases light their words where those were lit before, if all of them can be" {
   set_time_limit(120s)
   tab = open_kept()
@@ -79,7 +140,8 @@ test "a phrase that's removed and written again, for another time, lights the sa
 
 test "a special time that doesn't fit is refused, and the dialog keeps its text" {
   set_time_limit(120s)
-  tab = open_kept()
+  tab = open_at(9, 0)
+  keep(tab)
   saved = tab.stored(:local, "design")
   for (saying, phrase, word) in [
     ("it's bedtime now", "ITS BEDTIME NOW", "NOW"),
@@ -95,7 +157,8 @@ test "a special time that doesn't fit is refused, and the dialog keeps its text"
   }
 
   expect tab.stored(:local, "design") == saved
-  expect tab.is_disabled("Undo")
+  tab.click("Undo")
+  expect tab.is_disabled("Undo") and not tab.is_disabled("Regrow")
 }
 
 test "the page's other complaints come first" {
@@ -145,7 +208,10 @@ test "a line that never shows needn't fit, and can't be uncovered" {
 
 test "a kept face outlasts a reload, and goes with a link and a copy" {
   set_time_limit(120s)
-  tab = open_kept()
+
+  // It's slow to wait for the friend's time with a tab open, so this one opens then too.
+  tab = open_at(8, 29)
+  keep(tab)
   move(tab, "shoes on now", "08:15", "08:30")
   for button in ["Shape & names", "Berry"] { tab.click(button) }
 

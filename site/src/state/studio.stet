@@ -1,8 +1,10 @@
 // The design that's being worked on, and the clock that has grown from it.
 import storage
+import widgets/dialog
 import extra/undo { History }
 import ../rules/design { Design, first_design }
 import ../rules/grow { Recipe }
+import ../rules/keeping { Kept }
 import ../rules/timetable
 import ./growing
 
@@ -29,6 +31,7 @@ pub live stretches = timetable.stretches(@recipe.wording)
 live nursery = growing.nursery(@recipe, @current.kept)
 pub live growth = @nursery.growth
 pub live is_growing = @nursery.is_growing
+pub live can_keep = not @is_growing and @growth is :grown(_)
 
 // Makes one step for Undo, and saves it. A change that fails does neither.
 pub fn change<E>(make_change: fn(edit Design) fails E) fails E {
@@ -58,3 +61,22 @@ pub fn rearrange(make_change: fn(edit Recipe)) {
 }
 
 pub fn regrow() { rearrange(it => it.seed = it.seed +% 1) }
+
+// Keeps the face that's on show, unless another tab has only just changed it.
+pub fn keep_face() {
+  :grown(grown) = @growth else return
+  (kept, shown) = (Kept(grown.face), copy @recipe)
+  if @can_keep { change(it => if it.kept is none and it.recipe == shown { it.kept = kept }) }
+}
+
+pub action let_regrow() {
+  skip if running
+
+  asked_about = copy @current.kept
+  detail = "Its letters will change, so it won't match a face that you've cut. "
+    + "Undo brings it back, until you leave the page."
+  if not await dialog.confirm("Let this face regrow?", detail: detail, accept: "Let it go") { return }
+
+  // Another tab may have kept another face meanwhile.
+  change(it => if it.kept == asked_about { it.kept = none })
+}

@@ -9,6 +9,24 @@ import ../state/cutting
 import ../state/studio
 import ./clock_face { Glyph }
 
+pub view Keeping() {
+  <section>
+    <h2>"Cutting it for real?"</h2>
+    <p class="hint">"A face that's kept holds on to its letters when you change your phrases."</p>
+    // It's one button, so that it still has the focus once it's been pressed.
+    <button
+      disabled={not studio.is_kept and not studio.can_keep}
+      on.click={if studio.is_kept { studio.let_regrow() } else { studio.keep_face() }}
+    >
+      if studio.is_kept {
+        <Icon name={icons.sprout}/>"Let it regrow"
+      } else {
+        <Icon name={icons.lock}/>"Keep this face"
+      }
+    </button>
+  </section>
+}
+
 pub view StencilPanel(grown: Grown, options: Options) {
   live plain_letters = stencil.plain_letters(grown.face)
 

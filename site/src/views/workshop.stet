@@ -8,7 +8,7 @@ import ./day_bar { DayBar }
 import ./face_panel { FacePanel }
 import ./fit_panel { FitPanel }
 import ./phrases_panel { PhrasesPanel }
-import ./stencil_panel { StencilPanel, StencilPreview }
+import ./stencil_panel { Keeping, StencilPanel, StencilPreview }
 import ./toolbar { Toolbar }
 import ./wall { Wall }
 
@@ -66,8 +66,11 @@ pub view Workshop() {
           :phrases => <PhrasesPanel/>
           :face => <FacePanel/>
           :fit => if studio.growth is :grown(grown) { <FitPanel face={grown.face}/> }
-          :stencil => if studio.growth is :grown(grown) {
-            <StencilPanel grown={grown} options={cutting.options}/>
+          :stencil => {
+            <Keeping/>
+            if studio.growth is :grown(grown) {
+              <StencilPanel grown={grown} options={cutting.options}/>
+            }
           }
         }
       </tabs.Panel>
