@@ -35,6 +35,13 @@ fn download(tab: BrowserTab, button: Str) -> Text {
 
 fn plan(tab: BrowserTab) -> Text { download(tab, "Download the lighting plan") }
 
+fn dark_warnings(tab: BrowserTab) -> List<Text> {
+  tab.click("Stencil")
+  warnings = tab.texts(css(".alert.warning"))
+  tab.click("Phrases")
+  warnings
+}
+
 fn lit_at(tab: BrowserTab, hour: Int, minute: Int) -> Text {
   tab.type("Time of day", "{hour * 60 + minute}")
   lit(tab)
@@ -75,6 +82,7 @@ test "keeping a face changes neither file, and moving a line then changes only t
     "\n08:12,ITS QUARTER PAST EIGHT,R1L1-L3 R2L4-L10 R5L1-L4 R7L6-L10\n"
       + "08:15,SHOES ON NOW,R1L3-L7 R3L2-L3 R9L10-L12\n"
   )
+  expect dark_warnings(tab) == []
 }
 
 test "a face can't be kept while it's growing, or if it doesn't fit" {
@@ -127,6 +135,33 @@ test "new phrases light their words where those were lit before, if all of them 
   expect plan(tab).contains("\n01:08,ITS GONE ONE,R1L1-L3 R3L1-L4 R6L2-L4\n")
   expect lit_at(tab, 1, 8) == "ITS GONE ONE"
   expect rows(tab).join(" ") == first_rows
+  expect dark_warnings(tab) == []
+}
+
+test "letters that were always dark are listed for as long as the day lights them" {
+  set_time_limit(120s)
+  tab = open_kept()
+  add_span(tab, "13:00", "13:10", "bed etc")
+  add_span(tab, "14:00", "14:10", "meh")
+  expect plan(tab).contains("\n13:00,BED ETC,R12L1-L3 R12L7-L9\n")
+  expect plan(tab).contains("\n14:00,MEH,R5L9-L11\n")
+  expect dark_warnings(tab)
+    == ["These letters were always dark, so check that they have lights: R5L11, R12L8, R12L9."]
+  for button in ["Remove bed etc", "Remove meh"] { tab.click(button) }
+
+  expect dark_warnings(tab) == []
+}
+
+test "How it fits and the full-screen clock follow the new words" {
+  set_time_limit(120s)
+  tab = open_kept()
+  add_span(tab, "09:00", "09:05", "meh")
+  tab.click("Remove shoes on now")
+  tab.click("How it fits")
+  words = tab.texts(css(".words button"))
+  expect words.has("MEH") and not words.has("SHOES") and words.has("FAR")
+  tab.visit("/#clock")
+  expect lit(tab, ".big-clock") == "MEH"
 }
 
 test "a phrase that's removed and written again, for another time, lights the same letters" {

@@ -82,9 +82,31 @@ pub fn lighting_plan(face: Face) -> Text {
   plan.take_text()
 }
 
-// This counts only what can be seen, and not the cells that the shape leaves out.
+// The letters that the day lights outside the places that were `wired`, in reading order.
+pub fn newly_lit(face: Face, wired: [Run]) -> List<Text> {
+  places = Set.of(face.lit.flat_map(runs => runs)).keys()
+  var found = List<Text>()
+  for row, cells in face.grid.rows {
+    for column in 0..cells.size {
+      if places.any(run => run.covers(row, column))
+          and not wired.any(run => run.covers(row, column)) {
+        (line, letter) = counted(row, column, face.grid)
+        found.push("R{line}L{letter}")
+      }
+    }
+  }
+
+  found
+}
+
 fn place_of(run: Run, grid: Grid) -> Text {
-  above = grid.rows[..run.row].count(cells => cells.any(cell => cell is not none))
-  before = grid.rows[run.row][..run.column].count(cell => cell is not none)
-  "R{above + 1}L{before + 1}-L{before + run.size}"
+  (line, letter) = counted(run.row, run.column, grid)
+  "R{line}L{letter}-L{letter + run.size - 1}"
+}
+
+// This counts only what can be seen, and not the cells that the shape leaves out.
+fn counted(row: Int, column: Int, grid: Grid) -> (Int, Int) {
+  above = grid.rows[..row].count(cells => cells.any(cell => cell is not none))
+  before = grid.rows[row][..column].count(cell => cell is not none)
+  (above + 1, before + 1)
 }

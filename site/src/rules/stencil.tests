@@ -48,6 +48,17 @@ test "an empty row under a roof isn't counted" {
   expect place_of(Run { row: 1, column: 1, size: 1 }, grid) == "R1L2-L2"
 }
 
+test "newly lit letters are listed once each, in reading order, and counted as in the plan" {
+  grid = Grid { rows: [[none, none, none, none], ["A", none, "B", "C"], [none, "D", "E", "F"]] }
+  (bc, de) = (Run { row: 1, column: 2, size: 2 }, Run { row: 2, column: 1, size: 2 })
+  (c, def) = (Run { row: 1, column: 3, size: 1 }, Run { ..de, size: 3 })
+  day = ["def", "bc de", "c"].map(saying => spelling.phrase_of(saying))
+  face = Face.of(Layout { grid, lit: [[def], [bc, de], [c]], hidden: [] }, day, [])
+    else panic("it keeps the rules")
+  expect newly_lit(face, [Run { row: 2, column: 2, size: 1 }]) == ["R1L2", "R1L3", "R2L1", "R2L3"]
+  expect newly_lit(face, [def, bc]) == []
+}
+
 fn face_of(take wording: Wording, shape: Shape) -> Face {
   grow.grow(Recipe { wording, shape, names: ["Zoë", "Al"], seed: 7 })?.face else panic("it fits")
 }

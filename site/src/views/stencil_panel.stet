@@ -29,6 +29,7 @@ pub view Keeping() {
 
 pub view StencilPanel(grown: Grown, options: Options) {
   live plain_letters = stencil.plain_letters(grown.face)
+  live unwired = if studio.current.kept is some(kept) { stencil.newly_lit(grown.face, kept.words) } else { [] }
 
   <section>
     <h2>"A stencil of the face"</h2>
@@ -63,6 +64,11 @@ pub view StencilPanel(grown: Grown, options: Options) {
       "This spreadsheet lists which letters to light at each change in the day. "
       "R2L4-L6 means the second row's fourth to sixth letters, as you face the clock."
     </p>
+    if not @unwired.is_empty() {
+      <p class="alert warning">
+        "These letters were always dark, so check that they have lights: {@unwired.join(", ")}."
+      </p>
+    }
     <button disabled={studio.is_growing} on.click={Files.download(plan_file(grown))}>
       <Icon name={icons.lightbulb}/>"Download the lighting plan"
     </button>
