@@ -1,7 +1,7 @@
 // The design that's being worked on, and the clock that has grown from it.
 import storage
-import widgets/dialog
 import extra/undo { History }
+import widgets/dialog
 import ../rules/design { Design, first_design }
 import ../rules/grow { Recipe }
 import ../rules/keeping { Kept }
@@ -40,11 +40,14 @@ pub fn change<E>(make_change: fn(edit Design) fails E) fails E {
   @saved.set(@latest)
 }
 
+// These read again too, or a tab that missed a face being kept would save an older design over it.
 pub fn undo_change() {
+  @saved.read_again()
   if @history.undo(edit @latest) { @saved.set(@latest) }
 }
 
 pub fn redo_change() {
+  @saved.read_again()
   if @history.redo(edit @latest) { @saved.set(@latest) }
 }
 
@@ -66,7 +69,9 @@ pub fn regrow() { rearrange(it => it.seed = it.seed +% 1) }
 pub fn keep_face() {
   :grown(grown) = @growth else return
   (kept, shown) = (Kept(grown.face), copy @recipe)
-  if @can_keep { change(it => if it.kept is none and it.recipe == shown { it.kept = kept }) }
+  if @can_keep {
+    change(it => if it.kept is none and it.recipe == shown { it.kept = kept })
+  }
 }
 
 pub action let_regrow() {
@@ -75,7 +80,9 @@ pub action let_regrow() {
   asked_about = copy @current.kept
   detail = "Its letters will change, so it won't match a face that you've cut. "
     + "Undo brings it back, until you leave the page."
-  if not await dialog.confirm("Let this face regrow?", detail: detail, accept: "Let it go") { return }
+  if not await dialog.confirm("Let this face regrow?", detail: detail, accept: "Let it go") {
+    return
+  }
 
   // Another tab may have kept another face meanwhile.
   change(it => if it.kept == asked_about { it.kept = none })
