@@ -1,4 +1,4 @@
-.fixed-names { flex-wrap: wrap; height: auto }
+.fixed-names { flex-wrap: wrap; height: auto; opacity: 0.6 }
 .fixed-names input { flex: 1; width: 0 }
 
 .tiles { display: grid; grid-auto-flow: column; grid-auto-columns: minmax(0, 1fr); gap: 0.4rem }
