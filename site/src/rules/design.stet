@@ -50,6 +50,9 @@ pub fn from_code(code: Str) -> Design? {
 // This is none for a design whose kept face can't say its own phrases.
 pub fn from_json(text: Str) -> Design? {
   found = try json.try_decode<Design>(text)
-  if found.kept is some(kept) { _ = kept.clock(found.recipe) catch _ { return none } }
+  if found.kept is some(kept) {
+    _ = kept.clock(found.recipe) catch _ { return none }
+  }
+
   found
 }

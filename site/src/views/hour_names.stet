@@ -32,6 +32,8 @@ pub view HourNames() {
         </div>
       }
     </div>
-    if not @complaint.is_empty() and not @is_stale { <p class="danger" role="alert">{@complaint}</p> }
+    if not @complaint.is_empty() and not @is_stale {
+      <p class="danger" role="alert">{@complaint}</p>
+    }
   </section>
 }

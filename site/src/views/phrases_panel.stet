@@ -101,11 +101,7 @@ view LineRow(when: Str, line: Line, speaker: Speaker, can_go: Bool = true, on.ed
     </button>
     if not @is_heard { <span class="badge warning">"Never shows"</span> }
     if can_go {
-      <button
-        class="ghost icon small"
-        aria-label="Remove {line.saying()}"
-        on.click={remove()}
-      >
+      <button class="ghost icon small" aria-label="Remove {line.saying()}" on.click={remove()}>
         <Icon name={icons.x}/>
       </button>
     }

@@ -29,7 +29,11 @@ pub view Keeping() {
 
 pub view StencilPanel(grown: Grown, options: Options) {
   live plain_letters = stencil.plain_letters(grown.face)
-  live unwired = if studio.current.kept is some(kept) { stencil.newly_lit(grown.face, kept.words) } else { [] }
+  live unwired = if studio.current.kept is some(kept) {
+    stencil.newly_lit(grown.face, kept.words)
+  } else {
+    []
+  }
 
   <section>
     <h2>"A stencil of the face"</h2>

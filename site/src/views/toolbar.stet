@@ -23,7 +23,12 @@ pub view Toolbar() {
     >
       <Icon name={icons.redo_2}/>
     </button>
-    <button class="ghost" data-tip="Lay out the same words another way" disabled={studio.is_kept} on.click={studio.regrow()}>
+    <button
+      class="ghost"
+      data-tip="Lay out the same words another way"
+      disabled={studio.is_kept}
+      on.click={studio.regrow()}
+    >
       <Icon name={icons.sprout}/>"Regrow"
     </button>
     <button class="ghost end" aria-label="Copy a link" on.click={screen.copy_link(studio.current)}>
