@@ -32,8 +32,16 @@ pub fn first_design() -> Design {
   }
 }
 
+spec fn Design.can_say_its_phrases(self) -> Bool {
+  if @kept is some(kept) { kept.clock(@recipe) succeeds } else { true }
+}
+
 // Fails with a Mistake if a face is kept that can't say the new words.
-pub fn Design.reword(edit self, take wording: Wording) {
+pub fn Design.reword(edit self, wording: Wording) {
+  spec wanted = Design { ..old self, recipe: Recipe { ..old @recipe, wording } }
+  claim succeeds == wanted.can_say_its_phrases()
+  claim if succeeds { self == wanted } else { self == old self }
+
   recipe = Recipe { ..@recipe, wording }
   if @kept is some(kept) { _ = kept.clock(recipe) }
   @recipe = recipe
@@ -49,6 +57,8 @@ pub fn from_code(code: Str) -> Design? {
 
 // This is none for a design whose kept face can't say its own phrases.
 pub fn from_json(text: Str) -> Design? {
+  claim if result is some(opened) { opened.can_say_its_phrases() }
+
   found = try json.try_decode<Design>(text)
   if found.kept is some(kept) {
     _ = kept.clock(found.recipe) catch _ { return none }

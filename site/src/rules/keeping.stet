@@ -4,8 +4,9 @@ import ./entries { Mistake }
 import ./face { Face, Grid, Layout, Run }
 import ./grow { Grown, Recipe, fewest_columns, most_columns }
 import ./relighting
+import ./shapes { Shape }
 import ./spelling { Word }
-import ./wording { clock_time, minutes_in_day }
+import ./wording { Name, clock_time, minutes_in_day }
 
 pub data Kept {
   grid: Grid,
@@ -19,6 +20,8 @@ pub data Kept {
 pub Kept is Json
 
 pub fn Kept.new(face: Face) -> Kept {
+  claim result.grid == face.grid and result.hidden == face.hidden
+
   var words = Map<Run, Int>()
   var phrases = List<List<Int>>()
   for runs in Set.of(face.lit) { phrases.push(grow.numbers_for(runs, edit words)) }
@@ -28,6 +31,22 @@ pub fn Kept.new(face: Face) -> Kept {
 
 // The kept letters, lit with the recipe's phrases. Fails with a Mistake if they can't say those.
 pub fn Kept.clock(self, recipe: Recipe) -> Grown {
+  claim if succeeds {
+    result.face.grid == @grid
+      and result.face.hidden == @hidden
+      and identical(result.plate, recipe.shape.plate(@grid.rows[0].size))
+      and result.face.day == recipe.wording.day()
+      and result.face.names == recipe.names.map(name => spelling.letters_of(name))
+  }
+
+  // So a face that says one wording accepts any other for which its letters could be lit.
+  claim if succeeds { @is_sound(recipe.shape, recipe.names) }
+  claim every other: Face {
+    if other.grid == @grid and other.hidden == @hidden and other.day == recipe.wording.day() {
+      succeeds == @is_sound(recipe.shape, recipe.names)
+    }
+  }
+
   damaged = Mistake { message: "The kept face is damaged." }
   cut = @as_cut(recipe.names.map(name => spelling.letters_of(name))) else fail damaged
   face = relighting.relight(cut, recipe.wording.day()) catch gap {
@@ -40,9 +59,20 @@ pub fn Kept.clock(self, recipe: Recipe) -> Grown {
   Grown.of(face, recipe.shape.plate(columns)) else fail damaged
 }
 
+// Nothing is wrong with the face itself, whatever it's asked to say.
+spec fn Kept.is_sound(self, shape: Shape, names: [Name]) -> Bool {
+  cut = @as_cut(names.map(name => spelling.letters_of(name))) else return false
+  columns = @grid.rows.first()?.size else 0
+  fewest_columns <= columns <= most_columns and Grown.of(cut, shape.plate(columns)) is not none
+}
+
 // The face with the phrases that it said when it was kept. A link can hold anything, so this is
 // none if that breaks the rules.
 fn Kept.as_cut(self, take names: List<Word>) -> Face? {
+  claim if result is some(cut) {
+    cut.grid == @grid and cut.hidden == @hidden and cut.names == names
+  }
+
   cells = @grid.rows.flat_map(row => row.filter_map(cell => cell))
   if not cells.all(letter => spelling.has_letter(letter)) { return none }
   if not @phrases.all(phrase => phrase.all(word => 0 <= word < @words.size)) { return none }

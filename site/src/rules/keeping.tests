@@ -1,7 +1,6 @@
 import ./by_hand { day_of, day_wired_from }
 import ./design { first_design }
 import ./examples { Example }
-import ./shapes { Shape }
 import ./stencil { Options }
 import ./wording { Hourly, Span }
 

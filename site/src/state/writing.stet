@@ -26,7 +26,7 @@ pub fn try_out(line: Line) {
 pub fn rename_hour(hour: Int, text: Str) {
   name = entries.read_name(text)
   studio.change(it => {
-    var wording = it.recipe.wording
+    var wording = copy it.recipe.wording
     wording.hour_names[hour % 12] = name
     it.reword(wording)
   })
