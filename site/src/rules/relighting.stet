@@ -102,10 +102,6 @@ fn first_place(cut: Face, word: Word, after: Run?, only: read Set<Run>?) -> Run?
 
   size = try u8.of(word.size)
   for row in Int(after?.row else 0)..cut.grid.rows.size {
-    invariant every other: Run {
-      if is_place_for(cut, other, word, only) and follows(cut, after, other) { other.row >= row }
-    }
-
     for column in 0..cut.grid.rows[row].size {
       invariant every other: Run {
         if is_place_for(cut, other, word, only) and follows(cut, after, other) {
