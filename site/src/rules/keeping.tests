@@ -1,5 +1,6 @@
+import random
 import ./by_hand { day_of, day_wired_from }
-import ./design { first_design }
+import ./design { Design, first_design }
 import ./examples { Example }
 import ./stencil { Options }
 import ./wording { Hourly, Span }
@@ -21,6 +22,24 @@ test "a face that's kept and saved has the same stencil and plan, in any shape a
   expect stencil.svg(moved, Options {}) == stencil.svg(grown, Options {})
   expect day_wired_from(stencil.lighting_plan(moved.face), grown.face.grid)
     == day_of(recipe.wording)
+}
+
+// Each of these words has many places, so a phrase's own are seldom the first that would do.
+test "a household with every line and name that's allowed keeps the letters of each phrase" {
+  set_time_limit(120s)
+  var rng = random.new(1)
+  tunes =
+    List.filled_by(60, _ => List.filled_by(6, _ => ["do", "re", "mi"][rng.below(3)]).join(" "))
+  var recipe = first_design().recipe
+  recipe.names = List.filled_by(12, at => Name("Grandchild {at}"))
+  recipe.wording.hourly =
+    List.filled_by(60, at => Hourly { from: at, saying: "{tunes[at]} [hour]" })
+  recipe.wording.spans =
+    List.filled_by(48, at => Span { from: at * 30, until: at * 30 + 20, saying: "[time] job{at}" })
+  grown = grown_from(recipe)
+  shared = design.from_code(Design { recipe, finish: :ink, kept: Kept(grown.face) }.code())
+  kept = shared?.kept else panic("the link has a kept face")
+  expect kept.clock(recipe) == grown
 }
 
 // Some of these cells hold a mark, a comma or a quote along with their letter.
