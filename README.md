@@ -44,6 +44,8 @@ Apostrophes are dropped, including ‘, ´ and the other marks that get typed fo
 - If no way is found to fit the words in a grid 40 letters wide, the page says so in place of the clock.
 - A browser keeps one clock. A link is the way to keep another.
 - Wide letters from the device's font, such as Inuktitut ᙱ, aren't squeezed, and can run into their neighbors on the screen and the stencil.
+- A kept face goes in its link, with the places of each phrase that it said. That makes the first design's link about 6,000 characters long, and one with 60 long hourly phrases and 48 special times about 140,000. A change to those takes under half a second. If blanks swell every minute to 200 words, it takes some 4 seconds, and the link has 1.5 million characters.
+- A tab that has been open since before faces could be kept doesn't know of them, and lets one go if it saves. If a newer tab was open too, its Undo brings the face back.
 - The search stays as it is, since cut clocks (rule 7) matter more than a smaller or quicker answer for contrived phrases. Those can take 39 columns where 23 would do, or over a minute to be refused.
 
 ## What's proved
@@ -54,6 +56,9 @@ These files are in site/src/rules.
 - **A grown face is the household's own.** It has their phrase for each of the 1,440 minutes and their names, and it has letters in just the cells of the shape that they chose (grow.stet, promises.stet).
 - **All of rule 5:** which line speaks, the tie, and the hour that fills each blank. Outside the special times, the words only change as an hourly phrase begins (wording.stet).
 - **The search never proposes a bad layout** (`propose` in grow.stet). Each one is still checked as the clock grows, but those checks can't fail.
+- **A kept face keeps its letters.** Whatever it's made to say, it has the kept letters and the kept places of its names, on its shape's plate at that size, and it has the household's phrase for each minute (`Kept.clock` in keeping.stet). It's a face like any other, so it keeps rules 1 to 4.
+- **Rule 11.** New words are refused only if no face with those letters and names could say their day, or if the kept face is itself damaged. A refusal leaves the design as it was, and an accepted change alters just the wording. No link or saved design opens with a kept face that can't say its phrases (keeping.stet, design.stet).
+- **Rule 12, and a refusal's minute, phrase and word,** given the places where each phrase was lit when the face was kept (relighting.stet). Saving those places and reading them back is only tested, and so is writing the refusal's sentence.
 - **A hidden name that's left in the list stays in it,** whatever else is added or refused (`read_names` in entries.stet). That one stays when its own correction is refused is only tested.
 
 The proofs stop at four things, which are only tested:
@@ -69,19 +74,21 @@ The proofs stop at four things, which are only tested:
 - **The printout.** It has just the stencil, on one sheet of A4 or Letter, and the solid one has white letters on black.
 - **The lighting plan.** It's read back against the face's letters for the whole day, for every example in every shape and for the drawn households.
 - **Rules 8 and 9.** rules/entries.tests tries each letter, mark, number, punctuation mark and symbol in Unicode 17, as a phrase and as a name, and refusals.tests tries each place where words are typed.
+- **Rule 10 on the page:** that every control, Undo and a second tab leave a kept face alone, even in a tab that hasn't heard of the keeping (kept_in_tabs.tests). Also that any grown face can be kept, and the list of letters that were always dark.
 - That the screen, the stencil and the figures match the face, and all the editing, saving and sharing, including the stencil's settings.
 - That no piece of a stencil's letter falls out. That's tested on the outlines, and none has been cut. The alphabet has A to Z, the digits, & and ten accents. Other letters, such as Ø or Ж, use the device's font, so nothing checks their size, and the Stencil tab names them.
-- **Rule 7.** A design is saved and shared as its phrases and a seed, and its face is grown again from those. So **a change to the search rearranges clocks that people have already cut**. site/src/already_cut.tests pins an old link in each shape, with its face and lighting plan, and the cells of every plate. grow.tests pins one face whose words are listed by position. A change that only moved other households' letters would get past it.
+- **Rule 7.** Unless its face is kept, a design is saved and shared as its phrases and a seed, and its face is grown again from those. So **a change to the search rearranges clocks that people have already cut**. site/src/already_cut.tests pins an old link in each shape, with its face and lighting plan, and the cells of every plate. grow.tests pins one face whose words are listed by position. A change that only moved other households' letters would get past it.
 
 Keeping the screen awake isn't tested.
 
 ## The code
 
-In site/src, rules/ has the plain functions, state/ has the vars, and views/ draws them. To grow a clock, ordering.stet decides which words phrases can share, packing.stet fits them on a board.stet, and grow.stet narrows the plate until they no longer fit. If they fit no plate, it tries again with the words listed by their position in each phrase. The lemmas about those steps are in rules/proofs.
+In site/src, rules/ has the plain functions, state/ has the vars, and views/ draws them. To grow a clock, ordering.stet decides which words phrases can share, packing.stet fits them on a board.stet, and grow.stet narrows the plate until they no longer fit. If they fit no plate, it tries again with the words listed by their position in each phrase. A kept face skips all that: keeping.stet saves it, and relighting.stet finds where each phrase lights. The lemmas about those steps are in rules/proofs.
 
 The page uses Stet's look, icons, tabs, menus, dialogs, toasts, tooltips, MultiSelect and undo. It leaves out:
 
 - data_table and sortable, since the phrases are short lists that are always in order of time;
 - range_slider, since a span may pass midnight;
+- MultiSelect while a face is kept, since its chips can't be turned off;
 - panes and zoomable, since the face always scales to fit;
 - shortcuts, since the only key is Escape.
