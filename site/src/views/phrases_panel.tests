@@ -71,7 +71,6 @@ test "a line that shorter ones cover completely says so" {
 }
 
 test "words that fit no grid get an explanation, and Undo brings the clock back" {
-  set_time_limit(120s)
   tab = open_at(9, 0)
   add_span(tab, "09:00", "09:30", "z".repeat(41))
   expect tab.has_text(css(".wall"), "These words didn't fit in a grid 40 letters wide.")
@@ -81,6 +80,7 @@ test "words that fit no grid get an explanation, and Undo brings the clock back"
 }
 
 test "a change goes to the right line after another tab has removed the one above it" {
+  set_time_limit(120s)
   (first, second) = (open_at(9, 0), open_at(9, 0))
   first.click("Change shoes on now")
   first.type("What you say", "boots on")
