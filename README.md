@@ -31,10 +31,16 @@ It's written in Stet, whose pages are experimental, and has only been tried in C
     - In the same letters as when it was kept, if the clock said that phrase then.
     - With each word in a place where that same word was lit then.
     - With each word wherever it reads across, even in spare letters or inside a longer word.
+13. A new face that has a rude word is passed over unseen, as if Regrow had been pressed, until one is clean. Ten faces are tried at most, and if none is clean, the first is used. If the first doesn't fit, the page says so, but a later one that doesn't fit is just passed over. Passing over never changes the phrases, names, shape or color, and it's part of its change's one step for Undo.
+14. The workshop never shows a face with a rude word without saying so, in every tab, as in "This face spells FART by accident." It names the first in the list below. That stays off the full-screen clock, the printout and the downloads.
 
 Rules 8 and 9 hold wherever words are typed. The message names the first such character, ahead of any other complaint about that text. What's refused isn't saved and makes no step for Undo, and a hidden name stays if its correction is refused. An older design that has such a character opens with the same face, and that line or name stays until it's removed or rewritten. Save refuses such a line, but entering a name unchanged does nothing.
 
-A refusal under rule 11 comes after any other complaint, and appears where the change was made. It saves nothing and makes no step for Undo. It gives the first such minute from 00:00, on the 24-hour clock as in the lighting plan, with its phrase and the first word at which that can't be lit in any way. If the day lights letters that were never lit when the face was kept, the Stencil tab lists them. A link whose kept face can't say its own phrases has no clock in it, and such a saved design gives way to the first one.
+A refusal under rule 11 comes after any other complaint, and appears where the change was made. It saves nothing and makes no step for Undo, and one beside a line or under the hours goes away when the design next changes. It gives the first such minute from 00:00, on the 24-hour clock as in the lighting plan, with its phrase and the first word at which that can't be lit in any way. If the day lights letters that were never lit when the face was kept, the Stencil tab lists them. A link whose kept face can't say its own phrases has no clock in it, and such a saved design gives way to the first one.
+
+The rude words are ANUS, ARSE, COCK, CUNT, DICK, FART, FUCK, PISS, SHIT, SLUT, TITS, TWAT and WANK. **Other words and other languages aren't looked for.** A face has one if its letters are in neighboring cells, left to right or top to bottom, lit or dark. The notch of a heart parts two cells, and a letter with an accent is another letter. A word doesn't count anywhere on the face if it's part of a word that the clock says, or of a hidden name, as in "peacock" or Dickon. A line that never shows excuses nothing.
+
+A face is new after Regrow, an example, "Let it regrow", or a change to the phrases, hours, shape or names of a face that isn't kept. Opening a link or a saved design, "Edit a copy", Undo, Redo and a color make no new face, so an older clock keeps its rude word (rule 7), as a kept one does (rule 10), and the workshop says so. A change that's made before a new face has grown replaces that face unseen, and passes over nothing on its account.
 
 Apostrophes are dropped, including ‘, ´ and the other marks that get typed for one, though an older design keeps the split that those made until its line is saved again. Any other punctuation or symbol, apart from &, ends a word. A digit from the emoji keyboard is drawn as a plain one. A small i always becomes I, so for a Turkish İ, type the capital.
 
