@@ -46,6 +46,7 @@
 .workbench h2 { margin: 0; font: 600 1.35rem/1.3 var(--font-heading) }
 .workbench .hint { margin: 0.15rem 0 0.75rem; font-size: 0.875rem; color: var(--muted-foreground) }
 #kept { margin: 1rem 0 0 }
+#rude { margin: 0 }
 
 /* A refusal may quote a very long word. */
 .danger[role="alert"] { overflow-wrap: anywhere }

@@ -1,5 +1,7 @@
 // The screen on which a clock is designed.
 import widgets/tabs
+import ../rules/face { Face }
+import ../rules/manners
 import ../state/cutting
 import ../state/dial
 import ../state/studio
@@ -30,6 +32,7 @@ pub view Workshop() {
     </header>
     <section class="stage" aria-label="Your clock">
       <Toolbar/>
+      if studio.growth is :grown(grown) { <RudeWord face={grown.face}/> }
       <Wall>
         view picture(grown) {
           if @panel == :stencil {
@@ -76,4 +79,15 @@ pub view Workshop() {
       </tabs.Panel>
     </div>
   </main>
+}
+
+// This is beside the face, and not in the workbench, where it could scroll out of sight.
+view RudeWord(face: Face) {
+  live found = manners.rude_word(face)
+
+  if @found is some(word) {
+    <p id="rude" class="alert warning" role="status">
+      "This face spells {word.join("")} by accident."
+    </p>
+  }
 }
