@@ -103,6 +103,14 @@ pub fn add_span(tab: BrowserTab, from: Str, until: Str, saying: Str) {
   let_it_grow(tab)
 }
 
+pub fn move(tab: BrowserTab, saying: Str, from: Str, until: Str) {
+  tab.click("Change {saying}")
+  tab.type("From", from)
+  tab.type("Until", until)
+  tab.click("Save")
+  let_it_grow(tab)
+}
+
 pub fn link_from(tab: BrowserTab) -> Text {
   tab.click("Copy a link")
   wait(100ms)

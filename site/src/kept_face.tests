@@ -2,7 +2,8 @@
 import json
 import test_tabs { BrowserTab, becomes_true, css }
 import ./helpers {
-  add_span, let_it_grow, link_from, lit, open_at, open_saved, rows, small_design, with_face_kept,
+  add_span, let_it_grow, link_from, lit, move, open_at, open_saved, rows, small_design,
+  with_face_kept,
 }
 import ./rules/design { first_design }
 import ./rules/grow
@@ -45,14 +46,6 @@ fn dark_warnings(tab: BrowserTab) -> List<Text> {
 fn lit_at(tab: BrowserTab, hour: Int, minute: Int) -> Text {
   tab.type("Time of day", "{hour * 60 + minute}")
   lit(tab)
-}
-
-fn move(tab: BrowserTab, saying: Str, from: Str, until: Str) {
-  tab.click("Change {saying}")
-  tab.type("From", from)
-  tab.type("Until", until)
-  tab.click("Save")
-  let_it_grow(tab)
 }
 
 fn add_hourly(tab: BrowserTab, minute: Int, saying: Str) {
@@ -112,6 +105,9 @@ test "letting a face regrow asks first, grows the present phrases, and is one st
   let_it_grow(tab)
   var moved = first_design()
   moved.recipe.wording.spans[1] = Span { from: 495, until: 510, saying: "shoes on now" }
+
+  // The first design's own seed gives a rude face here, and so does the next.
+  moved.recipe.seed = 11
   regrown = grow.grow(moved.recipe) else panic("it fits")
   expect rows(tab) == regrown.face.grid.rows.map(row => row.filter_map(cell => cell).join(""))
   expect rows(tab).join(" ") != first_rows

@@ -49,6 +49,7 @@ test "Undo in a tab that hasn't heard of the keeping takes back just that, and R
   set_time_limit(120s)
   tab = open_saved(with_names())
   tab.click("Regrow")
+  let_it_grow(tab)
   regrown = saved(tab)
   tab.store(:local, "design", json.encode(with_face_kept(regrown)), is_heard: false)
   tab.click("Undo")

@@ -1,6 +1,9 @@
+import json
 import test_tabs { BrowserTab, css }
-import ./helpers { add_span, let_it_grow, open_saved, rows, small_design, with_face_kept }
-import ./rules/design { Design }
+import ./helpers {
+  add_span, let_it_grow, lit, move, open_at, open_saved, rows, small_design, with_face_kept,
+}
+import ./rules/design { Design, first_design }
 import ./rules/wording { Hourly, Span }
 
 with test_tabs
@@ -69,4 +72,80 @@ test "a kept face is rude once the word that excused it is no longer said" {
   expect rows(tab) == before and warnings(tab) == ["This face spells COCK by accident."]
   tab.click("Undo")
   expect warnings(tab) == []
+}
+
+const moved_rows = "ITSRQUARTERO FARVTOOBITNS WAYNEARLYLAC GONETHALFHNA PASTEATIMEAR TONTHREEFIVE "
+  + "BEDTIMESHOES TWOELEVENINE TENONENOWSIX TWELVEFOURRT SEVENEIGHTHR OCLOCKEATIVY"
+
+// Waits for the face, which has to be clean.
+fn clean_rows(tab: BrowserTab) -> List<Text> {
+  let_it_grow(tab)
+  expect warnings(tab) == []
+  rows(tab)
+}
+
+test "Regrow passes over the rude faces, and goes on from the one that it showed" {
+  set_time_limit(120s)
+  tab = open_at(9, 0)
+  expect clean_rows(tab)[0] == "ITSHOESFARIN"
+  for top in ["ITSWGONEARLY", "ITSLQUARTERN", "SHOESITSTWAY", "ITSHOESFARON", "ITSCNEARLYRI"] {
+    always(
+      () => warnings(tab) == [],
+      () => {
+        tab.click("Regrow")
+        let_it_grow(tab)
+      },
+    )
+
+    expect rows(tab)[0] == top
+  }
+}
+
+test "moving a line, and passing over its face, are one step for Undo" {
+  set_time_limit(120s)
+  tab = open_at(9, 0)
+  move(tab, "shoes on now", "08:15", "08:30")
+  expect clean_rows(tab).join(" ") == moved_rows
+  tab.type("Time of day", "{8 * 60 + 29}")
+  expect lit(tab) == "SHOES ON NOW"
+  tab.click("Undo")
+  expect clean_rows(tab)[0] == "ITSHOESFARIN" and tab.is_disabled("Undo")
+  expect tab.stored(:local, "design") == json.encode(first_design())
+  tab.click("Redo")
+  expect clean_rows(tab).join(" ") == moved_rows
+}
+
+test "a face that's let go passes over the same rude one" {
+  set_time_limit(120s)
+  tab = open_at(9, 0)
+  click_all(tab, ["Stencil", "Keep this face", "Phrases"])
+  move(tab, "shoes on now", "08:15", "08:30")
+  click_all(tab, ["Stencil", "Let it regrow", "Let it go", "Phrases"])
+  expect clean_rows(tab).join(" ") == moved_rows
+}
+
+test "a shape's passing over counts as a Regrow for the next shape too" {
+  set_time_limit(120s)
+  tab = open_at(9, 0)
+  click_all(tab, ["Shape & names", "Wide"])
+  expect clean_rows(tab)[0] == "IVYITSRANANAFARF"
+  tab.click("Square")
+  expect clean_rows(tab)[0] == "ITSWGONEARLY"
+}
+
+test "a peacock is no reason to pass a face over" {
+  set_time_limit(120s)
+  tab = open_at(9, 0)
+  add_span(tab, "13:00", "13:10", "peacock time")
+  expect clean_rows(tab)[0] == "ITSPEACOCKTN"
+}
+
+test "nor is a Dickon, but a FART on the same face is" {
+  set_time_limit(120s)
+  tab = open_at(9, 0)
+  tab.click("Shape & names")
+  tab.type("Names to hide", "Dickon")
+  tab.press("enter")
+  hiding = clean_rows(tab)
+  expect (hiding[0], hiding[10]) == ("ITSSTIMEFARI", "SEVENDICKONA")
 }

@@ -5,6 +5,7 @@ import widgets/dialog
 import ../rules/design { Design, first_design }
 import ../rules/grow { Recipe }
 import ../rules/keeping { Kept }
+import ../rules/passing_over { most_tries }
 import ../rules/timetable
 import ./growing
 
@@ -19,6 +20,7 @@ live saved = storage.slot(
 
 // The design that the history leads up to. It's still here when another tab replaces the saved one.
 var latest = @saved.value
+var is_from_other_tab = false
 
 pub live can_undo = @history.can_undo()
 pub live can_redo = @history.can_redo()
@@ -28,39 +30,74 @@ pub live is_kept = @current.kept is not none
 pub live finish = @current.finish
 pub live stretches = timetable.stretches(@recipe.wording)
 
-live nursery = growing.nursery(@recipe, @current.kept)
+live nursery = growing.nursery(@recipe, @current.kept, @current.is_new)
 pub live growth = @nursery.growth
 pub live is_growing = @nursery.is_growing
 pub live can_keep = not @is_growing and @growth is :grown(_)
 
 // Makes one step for Undo, and saves it. A change that fails does neither.
 pub fn change<E>(make_change: fn(edit Design) fails E) fails E {
-  @saved.read_again()
+  catch_up()
   @history.change(edit @latest, make_change)
+  save()
+}
+
+// A change builds on the newest saved design, and on the seed of the face that it showed.
+fn catch_up() {
+  @saved.read_again()
+  @latest = @nursery.settled(@latest)
+}
+
+fn save() {
+  @is_from_other_tab = false
   @saved.set(@latest)
+}
+
+// Saves a new face's seed, as part of the step that asked for it. That's left to the tab that made
+// the change, since a save from the background could cross with the person's next one.
+task save_seed {
+  run while @current.is_new and not @is_growing and not @is_from_other_tab
+
+  catch_up()
+  if not @is_from_other_tab { save() }
 }
 
 // These read again too, or a tab that missed a face being kept would save an older design over it.
 pub fn undo_change() {
-  @saved.read_again()
-  if @history.undo(edit @latest) { @saved.set(@latest) }
+  catch_up()
+  if @history.undo(edit @latest) { save() }
 }
 
 pub fn redo_change() {
-  @saved.read_again()
-  if @history.redo(edit @latest) { @saved.set(@latest) }
+  catch_up()
+  if @history.redo(edit @latest) { save() }
 }
 
 // Another tab's change is a step like any other, so Undo neither skips it nor stops at it.
 fn follow_other_tab() {
   theirs = copy @saved.value
+  @is_from_other_tab = true
+  @latest = @nursery.settled(@latest)
+
+  // If all that they did was to finish growing this design first, it's still the same step.
+  seed = theirs.recipe.seed
+  if @latest.is_new
+      and seed -% @latest.recipe.seed < most_tries
+      and theirs == @latest.settled(seed) {
+    @latest = theirs
+  }
+
   @history.change(edit @latest, it => it = theirs)
 }
 
 // For a change that would move the letters. Its controls are off while a face is kept, but another
 // tab may have only just kept it.
 pub fn rearrange(make_change: fn(edit Recipe)) {
-  change(it => if it.kept is none { make_change(edit it.recipe) })
+  change(it => {
+    var changed = copy it.recipe
+    make_change(edit changed)
+    it.rearrange(changed)
+  })
 }
 
 pub fn regrow() { rearrange(it => it.seed = it.seed +% 1) }
@@ -68,9 +105,9 @@ pub fn regrow() { rearrange(it => it.seed = it.seed +% 1) }
 // Keeps the face that's on show, unless another tab has only just changed it.
 pub fn keep_face() {
   :grown(grown) = @growth else return
-  (kept, shown) = (Kept(grown.face), copy @recipe)
+  (kept, shown) = (Kept(grown.face), @nursery.settled(@current).recipe)
   if @can_keep {
-    change(it => if it.kept is none and it.recipe == shown { it.kept = kept })
+    change(it => if it.kept is none and not it.is_new and it.recipe == shown { it.kept = kept })
   }
 }
 
@@ -85,5 +122,5 @@ pub action let_regrow() {
   }
 
   // Another tab may have kept another face meanwhile.
-  change(it => if it.kept == asked_about { it.kept = none })
+  change(it => if it.kept == asked_about { it = Design { ..it, kept: none, is_new: true } })
 }

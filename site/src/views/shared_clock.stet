@@ -19,7 +19,7 @@ pub view SharedClock(code: Str) {
 }
 
 view Gift(gift: Design) {
-  live nursery = growing.nursery(gift.recipe, gift.kept)
+  live nursery = growing.nursery(gift.recipe, gift.kept, gift.is_new)
 
   <BigClock growth={@nursery.growth} shown={gift}>
     <button on.click={screen.fill_screen()}>"Full screen"</button>
