@@ -32,7 +32,10 @@ pub fn first_clean(recipe: Recipe) -> (u32, Grown?) {
     for presses in 1..u32(most_tries) {
       next.seed = recipe.seed +% presses
       later = grow.grow(next) else continue
-      if manners.rude_word(later.face) is none { return (next.seed, later) }
+      if manners.rude_word(later.face) is none {
+        prove is_clean_after(recipe, presses)
+        return (next.seed, later)
+      }
     }
   }
 
