@@ -7,7 +7,7 @@ It's written in Stet, whose pages are experimental, and has only been tried in C
 ## Using it
 
 - **Phrases.** A *special time*, such as "it's nearly teatime", covers a span of the day. *Hourly* phrases, such as "a bit past [hour]", fill the rest. `[next]` is the coming hour, and in a special time `[time]` is the hourly phrase. Drag along the day to try any minute.
-- **Shape & names.** Choose one of six shapes, a color, and names to hide. **Regrow** lays out the same words another way.
+- **Shape & names.** Choose one of six shapes, a color, and names to hide. **Regrow** lays out the same words another way. A new face that spells a rude word by accident is passed over.
 - **How it fits** shows which words were reused, and where they overlap.
 - **Stencil** prints the face or downloads it as an SVG at its real size. There's also a CSV of which letters to light when. The browser remembers the width, style and mirroring, as they were last set in any tab. They're no part of the design, so links, Undo and replacing the clock leave them alone. If they can't be read, they start at 300 mm, Solid and not mirrored. If they can't be saved, the page says so, and they last while it's open.
 - **Keep this face,** in the Stencil tab, fixes the plate, every letter and the places of the hidden names, so that you can go on changing what a clock says after you've cut it. Regrow, the shapes, the hidden names and the examples are then off. **Let it regrow** asks first, and grows the present phrases as if the face had never been kept. Keeping is part of the design, so it's saved and shared, and each of the two is one step for Undo.
@@ -52,6 +52,8 @@ Apostrophes are dropped, including ‘, ´ and the other marks that get typed fo
 - Wide letters from the device's font, such as Inuktitut ᙱ, aren't squeezed, and can run into their neighbors on the screen and the stencil.
 - A kept face goes in its link, with the places of each phrase that it said. That makes the first design's link about 6,000 characters long, and one with 60 long hourly phrases and 48 special times about 140,000. A change to those takes under half a second. If blanks swell every minute to 200 words, it takes some 4 seconds, and the link has 1.5 million characters.
 - A tab that has been open since before faces could be kept doesn't know of them, and lets one go if it saves. If a newer tab was open too, its Undo brings the face back.
+- Each face that's passed over has to be grown first, so a change can take ten times as long. A contrived clock of 1,089 letters that's always rude takes 9 seconds. The page can be used meanwhile, and opening the clock again grows just the one face.
+- A tab that has been open since before rude words were looked for neither passes over them nor says so. Reload it.
 - The search stays as it is, since cut clocks (rule 7) matter more than a smaller or quicker answer for contrived phrases. Those can take 39 columns where 23 would do, or over a minute to be refused.
 
 ## What's proved
@@ -63,14 +65,16 @@ These files are in site/src/rules.
 - **All of rule 5:** which line speaks, the tie, and the hour that fills each blank. Outside the special times, the words only change as an hourly phrase begins (wording.stet).
 - **The search never proposes a bad layout** (`propose` in grow.stet). Each one is still checked as the clock grows, but those checks can't fail.
 - **A kept face keeps its letters.** Whatever it's made to say, it has the kept letters and the kept places of its names, on its shape's plate at that size, and it has the household's phrase for each minute (`Kept.clock` in keeping.stet). It's a face like any other, so it keeps rules 1 to 4.
-- **Rule 11.** New words are refused only if no face with those letters and names could say their day, or if the kept face is itself damaged. A refusal leaves the design as it was, and an accepted change alters just the wording. No link or saved design opens with a kept face that can't say its phrases (keeping.stet, design.stet).
+- **Rule 11.** New words are refused only if no face with those letters and names could say their day, or if the kept face is itself damaged. A refusal leaves the design as it was, and an accepted change to a kept face alters just the wording. No link or saved design opens with a kept face that can't say its phrases (keeping.stet, design.stet).
 - **Rule 12, and a refusal's minute, phrase and word,** given the places where each phrase was lit when the face was kept (relighting.stet). Saving those places and reading them back is only tested, and so is writing the refusal's sentence.
+- **Which rude word a face has:** the first in the list that it spells and that no word or name excuses, and none only if there's none (manners.stet). That the list is the one above, and that the workshop shows the answer, are only tested.
+- **Which face rule 13 uses:** the first clean one of ten, or else the first. It's the face that the same phrases, names and shape grow from the chosen seed, and words that fit at first never end up without a clock (passing_over.stet). Giving a design that seed leaves its phrases, names, shape and color alone (`Design.settled` in design.stet). When the page does those things is only tested.
 - **A hidden name that's left in the list stays in it,** whatever else is added or refused (`read_names` in entries.stet). That one stays when its own correction is refused is only tested.
 
 The proofs stop at four things, which are only tested:
 
 - **Finding a face at all.** A `tested claim` on `grow` says that the search doesn't give up when there's ample room: no word or name is over 16 letters, and the names and all the different first words, second words and so on would take at most 450 cells. It's tried on drawn households, including some that use up that room. Nothing is proved about how small a face is, and Regrow may change its size.
-- **Turning text into letters.** The proofs take `phrase_of` at its word about capitals, accents and where a word ends. That every minute has a word, and every name a letter, is also **checked at run time**, and would be a panic.
+- **Turning text into letters.** The proofs take `phrase_of` at its word about capitals, accents and where a word ends, and `bare` about which marks aren't drawn. That every minute has a word, and every name a letter, is also **checked at run time**, and would be a panic.
 - **Which cells a plate has.** The proofs take `has_cell` at its word. A test follows the edge of every shape at every width, and finds each cell clear of it.
 - **Finishing.** The proofs are about calls that return. They don't rule out some other panic, or say how long a search takes.
 
@@ -81,6 +85,7 @@ The proofs stop at four things, which are only tested:
 - **The lighting plan.** It's read back against the face's letters for the whole day, for every example in every shape and for the drawn households.
 - **Rules 8 and 9.** rules/entries.tests tries each letter, mark, number, punctuation mark and symbol in Unicode 17, as a phrase and as a name, and refusals.tests tries each place where words are typed.
 - **Rule 10 on the page:** that every control, Undo and a second tab leave a kept face alone, even in a tab that hasn't heard of the keeping (kept_in_tabs.tests). Also that any grown face can be kept, and the list of letters that were always dark.
+- **Rules 13 and 14 on the page:** which changes pass over a face, their one step for Undo, and where the message shows (rude_words.tests). Also older designs, and a reload, a link, Undo or a second tab in the middle of passing over (rude_in_tabs.tests).
 - That the screen, the stencil and the figures match the face, and all the editing, saving and sharing, including the stencil's settings.
 - That no piece of a stencil's letter falls out. That's tested on the outlines, and none has been cut. The alphabet has A to Z, the digits, & and ten accents. Other letters, such as Ø or Ж, use the device's font, so nothing checks their size, and the Stencil tab names them.
 - **Rule 7.** Unless its face is kept, a design is saved and shared as its phrases and a seed, and its face is grown again from those. So **a change to the search rearranges clocks that people have already cut**. site/src/already_cut.tests pins an old link in each shape, with its face and lighting plan, and the cells of every plate. grow.tests pins one face whose words are listed by position. A change that only moved other households' letters would get past it.
@@ -90,6 +95,8 @@ Keeping the screen awake isn't tested.
 ## The code
 
 In site/src, rules/ has the plain functions, state/ has the vars, and views/ draws them. To grow a clock, ordering.stet decides which words phrases can share, packing.stet fits them on a board.stet, and grow.stet narrows the plate until they no longer fit. If they fit no plate, it tries again with the words listed by their position in each phrase. A kept face skips all that: keeping.stet saves it, and relighting.stet finds where each phrase lights. The lemmas about those steps are in rules/proofs.
+
+manners.stet finds rude words, and passing_over.stet tries the seeds in turn, in the background. A change is saved at once with `is_new`, which tells any tab to grow it that way. When its face has grown, state/studio.stet saves the chosen seed in place of that mark, without a step for Undo. So a longer list of words would leave finished designs and their links as they are.
 
 The page uses Stet's look, icons, tabs, menus, dialogs, toasts, tooltips, MultiSelect and undo. It leaves out:
 
