@@ -58,25 +58,26 @@ Apostrophes are dropped, including ‘, ´ and the other marks that get typed fo
 
 ## What's proved
 
-These files are in site/src/rules.
+The proofs are about the rules' own code, in site/src/rules. That the page calls that code at the right moment, and draws and saves its answers, is only tested.
 
-- **Every face keeps rules 1 to 4,** at every minute (promises.stet).
-- **A grown face is the household's own.** It has their phrase for each of the 1,440 minutes and their names, and it has letters in just the cells of the shape that they chose (grow.stet, promises.stet).
+- **Every face keeps rules 1 to 4,** at every minute, whether it's grown or kept (promises.stet).
+- **A grown face is the household's own.** It has their names, and their phrase for each of the 1,440 minutes. It has letters in just the cells of the shape that they chose (grow.stet, promises.stet).
 - **All of rule 5:** which line speaks, the tie, and the hour that fills each blank. Outside the special times, the words only change as an hourly phrase begins (wording.stet).
-- **The search never proposes a bad layout** (`propose` in grow.stet). Each one is still checked as the clock grows, but those checks can't fail.
-- **A kept face keeps its letters.** Whatever it's made to say, it has the kept letters and the kept places of its names, on its shape's plate at that size, and it has the household's phrase for each minute (`Kept.clock` in keeping.stet). It's a face like any other, so it keeps rules 1 to 4.
-- **Rule 11.** New words are refused only if no face with those letters and names could say their day, or if the kept face is itself damaged. A refusal leaves the design as it was, and an accepted change to a kept face alters just the wording. No link or saved design opens with a kept face that can't say its phrases (keeping.stet, design.stet).
-- **Rule 12, and a refusal's minute, phrase and word,** given the places where each phrase was lit when the face was kept (relighting.stet). Saving those places and reading them back is only tested, and so is writing the refusal's sentence.
-- **Which rude word a face has:** the first in the list that it spells and that no word or name excuses, and none only if there's none (manners.stet). That the list is the one above, and that the workshop shows the answer, are only tested.
-- **Which face rule 13 uses:** the first clean one of ten, or else the first. It's the face that the same phrases, names and shape grow from the chosen seed, and words that fit at first never end up without a clock (passing_over.stet). Giving a design that seed leaves its phrases, names, shape and color alone (`Design.settled` in design.stet). When the page does those things is only tested.
-- **A hidden name that's left in the list stays in it,** whatever else is added or refused (`read_names` in entries.stet). That one stays when its own correction is refused is only tested.
+- **The search never comes up with a layout that breaks rules 1 to 4.** Each one is still checked as the clock grows, but those checks can't fail (`propose` in grow.stet).
+- **A kept face keeps its letters.** Whatever it's made to say, its letters and names stay where they were, and it has the household's phrase for each minute (`Kept.clock` in keeping.stet).
+- **Rule 11.** A kept face refuses new words only if its letters can't say them, or if the saved face is damaged. A refusal leaves the design as it was, and an accepted change alters only the words. No link or saved design opens with a kept face that can't say its phrases (keeping.stet, design.stet).
+- **Rule 12:** where each phrase lights on a kept face, and which minute, phrase and word a refusal is about (relighting.stet). Writing the refusal's sentence is only tested.
+- **Which rude word a face has:** the first in the list that it spells by accident, and none only if there's none (manners.stet). That the code's list is the one above is only tested.
+- **Which face rule 13 uses:** the first clean one of ten, or else the first. Words that fit on the first try always get a clock (passing_over.stet). Choosing that face leaves the phrases, names, shape and color alone (`Design.settled` in design.stet).
+- **Adding a name never costs another.** A hidden name that you leave alone stays hidden, whatever else is added or refused (`read_names` in entries.stet). That a name stays when its own correction is refused is only tested.
 
-The proofs stop at four things, which are only tested:
+The proofs also stop at these five things, which are only tested:
 
-- **Finding a face at all.** A `tested claim` on `grow` says that the search doesn't give up when there's ample room: no word or name is over 16 letters, and the names and all the different first words, second words and so on would take at most 450 cells. It's tried on drawn households, including some that use up that room. Nothing is proved about how small a face is, and Regrow may change its size.
-- **Turning text into letters.** The proofs take `phrase_of` at its word about capitals, accents and where a word ends, and `bare` about which marks aren't drawn. That every minute has a word, and every name a letter, is also **checked at run time**, and would be a panic.
-- **Which cells a plate has.** The proofs take `has_cell` at its word. A test follows the edge of every shape at every width, and finds each cell clear of it.
-- **Finishing.** The proofs are about calls that return. They don't rule out some other panic, or say how long a search takes.
+- **Finding a face at all.** The search is tested on random households that have ample room (the `tested claim` on `grow`). That means that no word or name is over 16 letters, and that the names and all the different first words, second words and so on would take at most 450 cells. Nothing is proved about how small a face is, and Regrow may change its size.
+- **Turning text into letters:** capitals, accents, where a word ends (`phrase_of`), and which marks aren't drawn (`bare`). Rules 11 and 12 are proved for these letters, and not for how they look. So a kept face takes 4 and the emoji 4️⃣ for different letters, though it draws them alike, and refuses one in place of the other. That every minute has a word, and every name a letter, is **checked each time a face is made**, and would be a panic.
+- **Saving a kept face and reading it back.** The proofs don't say that it remembers where each phrase was lit, or that a good face or link is never taken for a damaged one.
+- **Each shape's outline, and which cells fit inside it** (`has_cell`). So it's only tested that letters are clear of the edge (rule 6), which is done for every shape at every width.
+- **Finishing.** The proofs say what an answer is, if one comes. They don't rule out some other panic, or say how long a search takes.
 
 ## What else is only tested
 
