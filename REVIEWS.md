@@ -42,3 +42,37 @@ Three small bugs. None lights a wrong phrase, and each was seen in the built pag
 - **Should an invisible character end a word?** "Frühstück", pasted with a soft hyphen in it, lights FRÜH STÜCK.
 - **Should a link that's been edited by hand be trusted?** One can put the whole of FART in one cell of a kept face. It opens, and after "Edit a copy" the workshop has no message.
 - **Tabs from older versions,** which README.md lists as limits. One from before rude words were looked for showed ITSLFARTIMEI with no message. One from before faces could be kept showed other letters than the kept ones, so it would give the wrong stencil. It didn't let the face go, as README.md expects: it said that it couldn't save.
+
+## 2027-01-08, at 3512126
+
+A second look, where the review above didn't go. Two more small bugs, each seen in the built page, in Chromium. Neither lights a wrong phrase. The three above weren't tried again, and no code has changed since.
+
+### What was tried
+
+- Rule 7 across versions. 72 random links, in all six shapes, gave the same face and lighting plan at 76375d8, at 3ea791c and now. The figures in "How it fits" agreed with each one's plan. 36 were then kept and reloaded, and their stencils and plans stayed the same.
+- Real key presses, clicks and taps: the time fields, renaming all twelve hours while faces grew, an input method, Escape, and leaving a half-corrected name in ten different ways.
+- A phone held both ways, a short window, forced colors, and five other browser locales.
+- A worker that won't load, going offline, storage that's blocked, Back with a dialog open, and one link opened over another.
+- The downloaded SVG, opened by itself, and printing with a toast or a tooltip showing. The screen's wake lock is taken, given back, and taken again after a reload.
+- 48 everyday special times, with [time] before or after them, in three shapes. Each grew, or was refused, in under 3 seconds.
+
+### Bugs
+
+**1. Hourly phrases that show all day are marked "Never shows".**
+
+- *Input:* On the first design, add the special times "[time] in the morning" from 00:00 to 12:00, and "[time] in the afternoon" from 12:00 to 00:00.
+- *Right answer:* No hourly phrase is marked, since [time] says each of them. 09:15 lights ITS QUARTER PAST NINE IN THE MORNING. README.md also says that a line that never shows needn't fit a kept face (rule 11), and these have to.
+- *What it did:* All eight hourly phrases were marked "Never shows", and their "Show on the clock" buttons were off. That invites removing them, which changes the clock: without "it's quarter past [hour]", 09:15 lit ITS A BIT PAST NINE IN THE MORNING. With the face kept, rewording that marked line to "zzz" was refused with "At 01:12 this face can't say ZZZ IN THE MORNING."
+
+**2. A refused hour or name is dropped with no message, if the next click leaves the panel.**
+
+- *Input:* Keep the first face. In Phrases, type "noon" for hour 12, and without pressing Enter, click the Stencil tab or Full screen. Or, on a face that isn't kept, type the hidden name "Great Grandma Josephine", and click Stencil.
+- *Right answer:* The person is told, as they are after Enter: "At 11:42 this face can't say ITS QUARTER TO NOON. There's no place for NOON." README.md says that a refusal appears where the change was made. A good name, such as Bob, is saved by that same click, so the person has reason to think that this one was too.
+- *What it did:* No message was left, either there or on going back. The hour was still "twelve", and the name wasn't hidden, so the stencil and the lighting plan on offer lacked the change. "Ⅻ" for an hour (rule 8) went the same way.
+
+### For the owner to decide
+
+- **Should a tap press a button that has faded out?** After four seconds the full-screen clock's buttons can't be seen, but they still work. On a tablet, one tap near the top right corner left the clock for the workshop. On a shared clock, it pressed "Make your own", and showed the first design.
+- **Should a letter that only looks the same count in a rude word?** In the ticket's case 7, paste "fish away, rest time" with a zero-width non-joiner (U+200C) after the f, or with a Cyrillic а to begin "away". The first column still reads FART, and there's no message.
+- **Should the page say that a blank needs a space to be reused?** Japanese is written without spaces. Twelve hourly phrases such as "[hour]時5分です", with the hours as digits, took a square 30 letters wide. With a space after 時, they took 10. With a phrase for every minute, they didn't fit, and the advice was to shorten them.
+- **Should a refused name be announced as added?** For "Great Grandma Josephine", the text for screen readers says "Added: Great Grandma Josephine", as well as the refusal.
