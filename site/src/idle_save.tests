@@ -1,9 +1,9 @@
 // Saving what hasn't been changed changes nothing.
 import json
 import test_tabs { BrowserTab, css }
-import ./helpers { add_span, let_it_grow, open_at, open_saved, rows }
-import ./rules/design { first_design }
-import ./rules/wording { Span }
+import ./helpers { add_span, let_it_grow, open_at, open_saved, rows, small_design }
+import ./rules/design { Design, first_design }
+import ./rules/wording { Hourly, Span }
 
 with test_tabs
 
@@ -45,4 +45,84 @@ test "an older clock keeps its rude face, whichever line is saved" {
   tab.reload()
   let_it_grow(tab)
   expect rows(tab) == before
+}
+
+// The lines are out of order, share their times or have spaces to trim, as a link's may. The names
+// have what would part two names, or be mended or refused, if it were typed today.
+fn untidy_design() -> Design {
+  var untidy = small_design()
+  edit wording = untidy.recipe.wording
+  wording.hourly = [Hourly { from: 30, saying: "late" }, Hourly { from: 0, saying: " tea " }]
+  wording.spans = [
+    Span { from: 600, until: 660, saying: "eat" },
+    Span { from: 60, until: 90, saying: "ate" },
+    Span { from: 60, until: 70, saying: "[time] at" },
+    Span { from: 60, until: 70, saying: "tale" },
+  ]
+  wording.hour_names[1] = "o‘ne"
+  wording.hour_names[2] = "2½"
+  untidy.recipe.names = ["Al, Jo", "O‘Neil", "Bo²", "Ivy"]
+  untidy
+}
+
+test "no line, hour or name changes anything when it's entered as it was" {
+  set_time_limit(120s)
+  untidy = untidy_design()
+  tab = open_saved(untidy)
+  for button in ["Regrow", "Undo"] { tab.click(button) }
+
+  let_it_grow(tab)
+  match each("lines", "hours", "names") {
+    "lines" => for at in 1..=4 {
+      for list in ["spans", "hourly"] {
+        line = css("#{list} li:nth-child({at}) .saying")
+        if tab.count(line) == 0 { continue }
+        tab.click(line)
+        tab.click("Save")
+        expect_untouched(tab, untidy)
+      }
+    }
+    "hours" => for hour in 1..=12 {
+      tab.press_in("Word for {hour}", "enter")
+      expect_untouched(tab, untidy)
+    }
+    else => for name in untidy.recipe.names {
+      tab.click("Shape & names")
+      tab.click(name)
+      if each(true, false) { tab.press("enter") } else { tab.click("Phrases") }
+      expect_untouched(tab, untidy)
+    }
+  }
+
+  expect tab.is_disabled("Undo") and not tab.is_disabled("Redo")
+}
+
+fn expect_untouched(tab: BrowserTab, saved: Design) {
+  expect tab.stored(:local, "design") == json.encode(saved)
+  expect tab.count(css("dialog")) == 0 and tab.texts(css(".danger[role=alert]")).is_empty()
+}
+
+test "an idle Save doesn't bring back a line that another tab has removed, moved or reworded" {
+  set_time_limit(120s)
+  tab = open_saved(untidy_design())
+  tab.click("Change eat")
+  var theirs = untidy_design()
+  edit spans = theirs.recipe.wording.spans
+  match each("removed", "moved", "reworded") {
+    "removed" => _ = spans.remove(0)
+    "moved" => spans[0].until = 700
+    else => spans[0].saying = "teal"
+  }
+
+  tab.store(:local, "design", json.encode(theirs), is_heard: each(true, false))
+  tab.click("Save")
+  expect_untouched(tab, theirs)
+}
+
+test "Save still mends an older line's apostrophe" {
+  var older = small_design()
+  older.recipe.wording.hourly[0].saying = "geht‘s"
+  tab = open_saved(older)
+  save_unchanged(tab, "geht‘s")
+  expect tab.texts(css(".saying")) == ["geht's"] and not tab.is_disabled("Undo")
 }
