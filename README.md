@@ -33,6 +33,7 @@ It's written in Stet, whose pages are experimental, and has only been tried in C
     - With each word wherever it reads across, even in spare letters or inside a longer word.
 13. A new face that has a rude word is passed over unseen, as if Regrow had been pressed, until one is clean. Ten faces are tried at most, and if none is clean, the first is used. If the first doesn't fit, the page says so, but a later one that doesn't fit is just passed over. Passing over never changes the phrases, names, shape or color, and it's part of its change's one step for Undo.
 14. The workshop never shows a face with a rude word without saying so, in every tab, as in "This face spells FART by accident." It names the first in the list below. That stays off the full-screen clock, the printout and the downloads.
+15. Saving a line that hasn't been changed changes nothing: not the order of the lines, the face, Undo or Redo. That's so even if another tab has changed or removed the line meanwhile. The one exception is an older line with an odd apostrophe, below.
 
 Rules 8 and 9 hold wherever words are typed. The message names the first such character, ahead of any other complaint about that text. What's refused isn't saved and makes no step for Undo, and a hidden name stays if its correction is refused. An older design that has such a character opens with the same face, and that line or name stays until it's removed or rewritten. Save refuses such a line, but entering a name unchanged does nothing.
 

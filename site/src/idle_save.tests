@@ -87,10 +87,12 @@ test "no line, hour or name changes anything when it's entered as it was" {
       expect_untouched(tab, untidy)
     }
     else => for name in untidy.recipe.names {
-      tab.click("Shape & names")
-      tab.click(name)
-      if each(true, false) { tab.press("enter") } else { tab.click("Phrases") }
-      expect_untouched(tab, untidy)
+      for key in ["enter", "tab"] {
+        tab.click("Shape & names")
+        tab.click(name)
+        tab.press(key)
+        expect_untouched(tab, untidy)
+      }
     }
   }
 

@@ -33,6 +33,7 @@ pub fn with_line(wording: Wording, line: Line, replaced: Line?) -> Wording {
   // A line that's saved as it was changes nothing, whatever has become of the wording meanwhile.
   claim if replaced == some(line) { succeeds and result == wording }
 
+  if replaced == some(line) { return wording }
   var hourly = wording.hourly.filter(other => replaced != some(:hourly(other)))
   var spans = wording.spans.filter(other => replaced != some(:span(other)))
   match line {

@@ -48,7 +48,14 @@ pub view LineEditor(subject: Subject, on.close) {
       lines.read_span(minute_of(@fields.from), minute_of(@fields.until), @fields.saying)
     }
 
-    writing.save(line, if subject is :existing(replaced) { some(replaced) } else { none })
+    if subject is :existing(replaced) {
+      // Reading a line mends its apostrophes, which is a change. Trimming it isn't one.
+      is_as_it_was = @fields == fields_for(subject) and line.saying() == @fields.saying.trim()
+      writing.save(if is_as_it_was { replaced } else { line }, replaced)
+    } else {
+      writing.save(line, none)
+    }
+
     on.close()
   }
 
