@@ -1,7 +1,9 @@
 // A refusal reaches the person, however they leave the field.
-import test_tabs { BrowserTab, css }
-import ./helpers { open_at, open_saved, with_face_kept }
+import json
+import test_tabs { BrowserTab, css, open_blank_tab }
+import ./helpers { open_saved, small_design, with_face_kept }
 import ./rules/design { first_design }
+import ./rules/wording { Hourly }
 
 with test_tabs
 
@@ -17,26 +19,107 @@ test "an hour that a kept face can't say is refused out loud, though the click l
   expect tab.value("Word for 12") == "twelve"
 }
 
-fn hide_by_leaving(name: Str) -> BrowserTab {
-  tab = open_at(9, 0)
+fn hide_by_leaving(name: Str, button: Str) -> BrowserTab {
+  tab = open_saved(first_design())
   tab.click("Shape & names")
   tab.type("Names to hide", name)
-  tab.click("Stencil")
-  expect tab.is_visible("Keep this face")
+  tab.click(button)
   tab
 }
 
 test "so is a name that's too long" {
   set_time_limit(120s)
-  tab = hide_by_leaving("Great Grandma Josephine")
+  tab = hide_by_leaving("Great Grandma Josephine", each("Stencil", "Full screen"))
   expect tab.is_visible("“Great Grandma Josephine” is over 16 characters long.")
+  tab.press("escape")
   expect tab.is_disabled("Undo")
 }
 
 test "a good name is hidden by that click, with no message" {
   set_time_limit(120s)
-  tab = hide_by_leaving("Bob")
+  tab = hide_by_leaving("Bob", "Stencil")
+  expect tab.is_visible("Keep this face")
   expect not tab.screen().contains("Bob")
   tab.click("Shape & names")
   expect tab.is_visible("Remove: Bob")
+}
+
+type Field = hour | kept_hour | name | corrected_name
+
+// Loads a small clock afresh, with a step to undo and the full-screen clock behind it, and types.
+fn start_typing(tab: BrowserTab, field: Field, text: Str) {
+  var small = small_design()
+  small.recipe.wording.hourly.push(Hourly { from: 30, saying: "[hour]" })
+  small.recipe.wording.hour_names = List.filled(12, "ten")
+  small.recipe.names = ["Al", "Jo"]
+  if field == :kept_hour { small = with_face_kept(small) }
+  tab.store(:local, "design", json.encode(small))
+  tab.visit("/#clock")
+  tab.reload()
+  for button in ["Back to the workshop", "Shape & names", "Berry"] { tab.click(button) }
+
+  if field is :hour | :kept_hour {
+    tab.click("Phrases")
+    tab.type("Word for 12", text)
+  } else {
+    if field == :corrected_name { tab.click("Al") }
+    tab.type("Names to hide", text)
+  }
+}
+
+// Full screen is tried above, since it needs Chromium, which is slow.
+type Exit = other_panel | undo | remove | dialog_or_color | tab_key | back
+
+fn leave(tab: BrowserTab, field: Field, exit: Exit) {
+  is_hour = field is :hour | :kept_hour
+  match exit {
+    :other_panel => tab.click("How it fits")
+    :undo => tab.click("Undo")
+    :remove => tab.click(if is_hour { "Remove tea" } else { "Remove: Jo" })
+    :dialog_or_color => tab.click(if is_hour { "Add a special time" } else { "Ocean" })
+    :tab_key => tab.press("tab")
+    :back => tab.back()
+  }
+}
+
+test "however a field is left, the page shows the message that Enter gives" {
+  set_time_limit(120s)
+  (field, text, message) = each(
+    (Field.hour, "Ⅻ", "The face can't show “Ⅻ”. Write it in letters or plain digits."),
+    (Field.kept_hour, "zoo", "At 00:30 this face can't say ZOO. There's no place for ZOO."),
+    (Field.name, "JO!", "“JO!” is already hidden."),
+    (Field.corrected_name, "[Al]", "A name can't have square brackets."),
+  )
+  tab = open_blank_tab()
+  start_typing(tab, field, text)
+  tab.press("enter")
+  expect tab.texts(css(".danger[role=alert]")) == [message]
+  expect tab.screen().split_text(message).list().size == 2
+  for exit in Exit.all {
+    start_typing(tab, field, text)
+    expect not tab.screen().contains(message)
+    leave(tab, field, exit)
+    expect (exit, tab.is_visible(message)) == (exit, true)
+  }
+}
+
+test "what's good is saved, however its field is left" {
+  set_time_limit(120s)
+  field = each(Field.hour, :name)
+  tab = open_blank_tab()
+  for exit in Exit.all {
+    start_typing(tab, field, "Bob")
+    leave(tab, field, exit)
+    if exit == :undo { tab.click("Redo") }
+    expect (exit, tab.stored(:local, "design")?.contains("Bob")) == (exit, some(true))
+  }
+}
+
+test "a name is refused out loud if another tab has only just kept the face" {
+  tab = open_saved(small_design())
+  tab.click("Shape & names")
+  tab.store(:local, "design", json.encode(with_face_kept(small_design())), is_heard: false)
+  tab.type("Names to hide", "Bob")
+  tab.press("enter")
+  expect tab.is_visible("Another tab has kept this face, so its names can't change.")
 }
