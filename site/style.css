@@ -48,8 +48,8 @@
 #kept { margin: 1rem 0 0 }
 #rude { margin: 0 }
 
-/* A refusal may quote a very long word. */
-.danger[role="alert"] { overflow-wrap: anywhere }
+/* A refusal may quote a very long word, under its field or in a toast. */
+.danger[role="alert"], [data-kind="error"] { overflow-wrap: anywhere }
 
 @media (max-width: 900px) {
   .studio { display: block }

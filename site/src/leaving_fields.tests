@@ -1,6 +1,6 @@
 // A refusal reaches the person, however they leave the field.
 import json
-import test_tabs { BrowserTab, css, open_blank_tab }
+import test_tabs { BrowserTab, css, open_blank_tab, wait }
 import ./helpers { open_saved, small_design, with_face_kept }
 import ./rules/design { first_design }
 import ./rules/wording { Hourly }
@@ -44,9 +44,17 @@ test "a good name is hidden by that click, with no message" {
   expect tab.is_visible("Remove: Bob")
 }
 
+test "a message that quotes a very long word still fits a phone" {
+  set_time_limit(120s)
+  tab = hide_by_leaving("W".repeat(60), "Stencil")
+  tab.resize(390, 800)
+  expect not tab.overflows_horizontally(css("[data-kind=error]"))
+}
+
 type Field = hour | kept_hour | name | corrected_name
 
-// Loads a small clock afresh, with a step to undo and the full-screen clock behind it, and types.
+// Starts over from a small clock, with a step to undo and the full-screen clock behind it, and
+// types.
 fn start_typing(tab: BrowserTab, field: Field, text: Str) {
   var small = small_design()
   small.recipe.wording.hourly.push(Hourly { from: 30, saying: "[hour]" })
@@ -55,7 +63,9 @@ fn start_typing(tab: BrowserTab, field: Field, text: Str) {
   if field == :kept_hour { small = with_face_kept(small) }
   tab.store(:local, "design", json.encode(small))
   tab.visit("/#clock")
-  tab.reload()
+
+  // Any message from the last try has gone by then.
+  wait(11s)
   for button in ["Back to the workshop", "Shape & names", "Berry"] { tab.click(button) }
 
   if field is :hour | :kept_hour {

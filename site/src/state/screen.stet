@@ -5,10 +5,25 @@ import router
 import widgets/toasts
 import ../rules/design { Design }
 
-pub live is_clock = router.fragment() == "clock"
+var fragment = router.fragment()
+
+// Back and Forward leave the focus in a field, and removing that would lose what's been typed. So
+// the field is left first, which enters it.
+task follow_address {
+  restart on router.fragment()
+
+  if router.fragment() != @fragment and document.query_selector("input:focus") is some(field) {
+    field.blur()
+    await next_draw()
+  }
+
+  @fragment = router.fragment()
+}
+
+pub live is_clock = @fragment == "clock"
 
 // A design that's shared goes after the #, which a browser never sends to the site.
-pub live shared_code: Text? = router.fragment().strip_prefix("clock=")
+pub live shared_code: Text? = @fragment.strip_prefix("clock=")
 live is_in_workshop = not @is_clock and @shared_code is none
 
 var wake_lock: WakeLockSentinel? = none

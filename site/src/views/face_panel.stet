@@ -4,6 +4,7 @@ import ../rules/design { Finish }
 import ../rules/drawing
 import ../rules/entries { Mistake }
 import ../rules/shapes { Shape }
+import ../state/fields
 import ../state/studio
 import ./clock_face { Glyph }
 
@@ -44,6 +45,11 @@ view Names() {
     (names, refusal) = entries.read_names(chosen.map(chip => chip.label), studio.recipe.names)
     @mistake = refusal
     studio.rearrange(it => it.names = names)
+    if studio.is_kept {
+      fields.tell("Another tab has kept this face, so its names can't change.")
+    } else if refusal is some(mistake) {
+      fields.tell_if_left("names", mistake.message)
+    }
   }
 
   <section>
@@ -60,6 +66,7 @@ view Names() {
       </div>
     } else {
       <combobox.MultiSelect
+        id="names"
         aria-label="Names to hide"
         placeholder="Add a name"
         allows_custom={true}

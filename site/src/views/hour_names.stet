@@ -1,4 +1,5 @@
 import ../rules/design { Design }
+import ../state/fields
 import ../state/studio
 import ../state/writing
 
@@ -11,7 +12,11 @@ pub view HourNames() {
 
   fn rename(hour: Int, text: Str) {
     @complaint = ""
-    writing.rename_hour(hour, text) catch mistake { @complaint = mistake.message }
+    writing.rename_hour(hour, text) catch mistake {
+      @complaint = mistake.message
+      fields.tell_if_left("hour-{hour}", mistake.message)
+    }
+
     @tried_on = studio.current
   }
 
@@ -24,6 +29,7 @@ pub view HourNames() {
         <div class="input">
           <span class="muted" aria-hidden="true">{hour}</span>
           <input
+            id="hour-{hour}"
             aria-label="Word for {hour}"
             autocomplete="off"
             value={name}
