@@ -159,3 +159,30 @@ test "any mark that's typed for an apostrophe is dropped, wherever words are wri
   let_it_grow(tab)
   expect lit(tab) == "ITS NINE OCLOCK"
 }
+
+test "hourly phrases that show all day through [time] aren't marked, and can be shown" {
+  set_time_limit(120s)
+  tab = open_at(9, 0)
+  add_span(tab, "00:00", "12:00", "[time] in the morning")
+  add_span(tab, "12:00", "00:00", "[time] in the afternoon")
+  expect not tab.is_visible("Never shows")
+  tab.click("Show :12")
+  expect lit(tab) == "ITS QUARTER PAST TWELVE IN THE AFTERNOON"
+}
+
+test "only the hourly phrases that [time] never reaches are marked" {
+  set_time_limit(120s)
+  tab = open_at(9, 0)
+  add_span(tab, "09:00", "09:15", "[time] in the morning")
+  add_span(tab, "09:15", "09:00", "busy")
+  expect tab.texts(css("li:has(.badge) .when")) == [":20", ":28", ":35", ":42", ":50"]
+  expect tab.is_disabled("Show :20")
+  for (line, time, phrase) in [
+    (":12", "09:12", "ITS QUARTER PAST NINE"),
+    (":58", "09:00", "ITS NINE OCLOCK"),
+    (":03", "09:03", "ITS A BIT PAST NINE"),
+  ] {
+    tab.click("Show {line}")
+    expect tab.texts(css(".caption time")) == [time] and lit(tab) == "{phrase} IN THE MORNING"
+  }
+}
