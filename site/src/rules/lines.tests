@@ -1,3 +1,5 @@
+import random
+import ./by_hand { day_of }
 import ./examples { Example }
 
 expect read_hourly(" 07 ", " gone [hour] ") == :hourly(Hourly { from: 7, saying: "gone [hour]" })
@@ -46,4 +48,48 @@ test "an hourly line is seen in the first hour that no span has taken" {
     hour => time_to_see(teatime, timetable.stretches(teatime), nearly, hour * 60 + 55)
   )
   expect seen == [some(15 * 60 + 50), some(17 * 60 + 50), some(60 + 50)]
+}
+
+// The special times follow each other round the day, with the odd gap and some short ones on top.
+fn crowded_day(seed: u32) -> Wording {
+  var rng = random.new(seed)
+  var crowded = Example.vague.wording()
+  sayings: List<Text> = ["busy", "busy at [hour]", "time", "[time] now", "so[time][time]"]
+  starts = Set.of(List.filled_by(5, _ => rng.below(2) * 720 + rng.below(90))).keys().sorted()
+  for at, from in starts {
+    until = (starts[(at + 1) % starts.size] + [0, 0, 1439, 5][rng.below(4)]) % 1440
+    crowded = with_line(crowded, read_span(from, until, sayings[rng.below(5)]), none) catch _ {
+      continue
+    }
+  }
+
+  crowded
+}
+
+// The minutes at which the clock would say something else, if this line did.
+fn minutes_that_need(wording: Wording, speaker: Speaker) -> List<Int> {
+  var other = wording
+  match speaker {
+    :hourly(at) => other.hourly[at].saying = "other"
+    :span(at) => other.spans[at].saying = "other"
+  }
+
+  (day, other_day) = (day_of(wording), day_of(other))
+  List.filled_by(1440, minute => minute).filter(minute => day[minute] != other_day[minute])
+}
+
+test "a line can be seen just if its words matter at some minute, and is seen at such a minute" {
+  set_time_limit(120s)
+  wording = crowded_day(u32(each(0..40)))
+  times = timetable.stretches(wording)
+  speakers = List.filled_by(wording.hourly.size, at => Speaker.hourly(at))
+    + List.filled_by(wording.spans.size, at => Speaker.span(at))
+  for speaker in speakers {
+    needed = minutes_that_need(wording, speaker)
+    expect times.any(time => time.speaker == speaker) == not needed.is_empty()
+    for near in [0, 30, 730, 1439] {
+      seen = time_to_see(wording, times, line_of(wording, speaker), near)
+      expect if seen is some(minute) { needed.has(minute) } else { needed.is_empty() }
+    }
+  }
 }
