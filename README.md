@@ -6,7 +6,7 @@ It's written in Stet, whose pages are experimental, and has only been tried in C
 
 ## Using it
 
-- **Phrases.** A *special time*, such as "it's nearly teatime", covers a span of the day. *Hourly* phrases, such as "a bit past [hour]", fill the rest. `[next]` is the coming hour, and in a special time `[time]` is the hourly phrase. Drag along the day to try any minute.
+- **Phrases.** A *special time*, such as "it's nearly teatime", covers a span of the day. *Hourly* phrases, such as "a bit past [hour]", fill the rest. `[next]` is the coming hour, and in a special time `[time]` is the hourly phrase. A line is marked "Never shows" if no minute says it, by itself or through `[time]`. Otherwise the button beside it turns the clock to such a minute. Drag along the day to try any minute.
 - **Shape & names.** Choose one of six shapes, a color, and names to hide. **Regrow** lays out the same words another way. A new face that spells a rude word by accident is passed over.
 - **How it fits** shows which words were reused, and where they overlap.
 - **Stencil** prints the face or downloads it as an SVG at its real size. There's also a CSV of which letters to light when. The browser remembers the width, style and mirroring, as they were last set in any tab. They're no part of the design, so links, Undo and replacing the clock leave them alone. If they can't be read, they start at 300 mm, Solid and not mirrored. If they can't be saved, the page says so, and they last while it's open.

@@ -1,6 +1,6 @@
 // Adding, changing and removing the lines of a wording.
 import ./entries { Mistake }
-import ./timetable { Stretch }
+import ./timetable { Cue }
 import ./wording { Hourly, Minute, MinutePast, Span, Speaker, Wording, most_spans }
 
 // A line is named by what it holds and not by its position, which another tab could change.
@@ -77,14 +77,14 @@ pub fn line_of(wording: Wording, speaker: Speaker) -> Line {
   }
 }
 
-// A minute at which the line is said, close to `near` if it's hourly. It's none if spans cover it
-// completely.
-pub fn time_to_see(wording: Wording, stretches: [Stretch], line: Line, near: Minute) -> Minute? {
+// A minute at which the line is said, close to `near` if it's hourly. It's none if no minute says
+// it.
+pub fn time_to_see(wording: Wording, cues: [Cue], line: Line, near: Minute) -> Minute? {
   start = match line {
     :hourly(hourly) => near / 60 * 60 + hourly.from
     :span(span) => span.from
   }
 
-  own = stretches.filter(stretch => line_of(wording, stretch.speaker) == line)
-  own.min_by(stretch => (stretch.from < start, stretch.from))?.from
+  own = cues.filter(cue => line_of(wording, cue.speaker) == line)
+  own.min_by(cue => (cue.from < start, cue.from))?.from
 }

@@ -18,6 +18,23 @@ pub fn stretches(wording: Wording) -> List<Stretch> {
   found
 }
 
+// A minute at which a line begins to be said, by itself or through [time].
+pub data Cue { from: Minute, speaker: Speaker }
+
+pub fn cues(wording: Wording) -> List<Cue> {
+  var found = List<Cue>(), before = List<Speaker>()
+  for minute in 0..minutes_in_day {
+    said = wording.lines_at(minute)
+    for speaker in said {
+      if not before.has(speaker) { found.push(Cue { from: minute, speaker }) }
+    }
+
+    before = said
+  }
+
+  found
+}
+
 // The next minute that says something else, or just the next minute if none does.
 pub fn next_change(wording: Wording, minute: Minute) -> Minute {
   said = wording.text_at(minute)

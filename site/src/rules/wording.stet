@@ -102,6 +102,16 @@ fn Wording.hourly_at(self, minute: Minute) -> Int {
   latest
 }
 
+// The lines that are said at this minute: the speaker, and any hourly phrase that fills its [time].
+pub fn Wording.lines_at(self, minute: Minute) -> List<Speaker> {
+  speaker = @speaker_at(minute)
+  if speaker is :span(at) and @with_hours(@spans[at].saying, minute).contains(Blank.time.mark) {
+    return [speaker, :hourly(@hourly_at(minute))]
+  }
+
+  [speaker]
+}
+
 // What's said at this minute, with its blanks filled in.
 pub fn Wording.text_at(self, minute: Minute) -> Text {
   spec usual = @hourly[@hourly_at(minute)]

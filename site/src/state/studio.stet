@@ -29,6 +29,7 @@ pub live recipe = @current.recipe
 pub live is_kept = @current.kept is not none
 pub live finish = @current.finish
 pub live stretches = timetable.stretches(@recipe.wording)
+pub live cues = timetable.cues(@recipe.wording)
 
 live nursery = growing.nursery(@recipe, @current.kept, @current.is_new)
 pub live growth = @nursery.growth
