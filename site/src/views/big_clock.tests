@@ -1,4 +1,4 @@
-import test_tabs { BrowserTab, css, wait }
+import test_tabs { BrowserTab, css, open_blank_tab, wait }
 import ../helpers { lit, open_at }
 
 with test_tabs
@@ -36,6 +36,23 @@ test "the buttons fade out, and come back at a touch" {
   expect tab.count(css(".resting")) == 1
   tab.click(css(".face"))
   expect tab.count(css(".resting")) == 0
+}
+
+fn open_tablet(address: Str) -> BrowserTab {
+  tab = open_blank_tab()
+  tab.add_touch_screen()
+  tab.visit(address)
+  tab
+}
+
+test "a tap where the button has faded only brings it back" {
+  set_time_limit(120s)
+  tab = open_tablet("/#clock")
+  wait(6s)
+  tab.tap("Back to the workshop")
+  expect tab.address() == "/#clock" and tab.count(css(".resting")) == 0
+  tab.tap("Back to the workshop")
+  expect tab.is_visible("Regrow")
 }
 
 // The first line is the address, which gains a #.
