@@ -1,5 +1,7 @@
-import test_tabs { BrowserTab, css, open_blank_tab, wait }
-import ../helpers { lit, open_at }
+import json
+import test_tabs { BrowserTab, becomes_true, css, open_blank_tab, wait }
+import ../helpers { lit, open_at, small_design }
+import ../rules/design { first_design }
 
 with test_tabs
 
@@ -53,6 +55,61 @@ test "a tap where the button has faded only brings it back" {
   expect tab.address() == "/#clock" and tab.count(css(".resting")) == 0
   tab.tap("Back to the workshop")
   expect tab.is_visible("Regrow")
+}
+
+// All that any of the buttons changes.
+fn situation(tab: BrowserTab) -> (Text, Text?, Int) {
+  (tab.address(), tab.stored(:local, "design"), tab.count(css(":fullscreen")))
+}
+
+type Press = tap | unsteady_tap | tap_after_a_swipe | tap_with_the_focus | mouse | key
+
+test "every button of a clock works at the first press, unless that's a tap while it's faded" {
+  set_time_limit(120s)
+  (address, buttons) = each(("/#clock", 1), ("/#clock={small_design().code()}", 3))
+  button = css(".buttons button:nth-child({each(1..=buttons)})")
+  tab = open_tablet("/#clock")
+  for press in Press.all {
+    tab.store(:local, "design", json.encode(first_design()))
+    tab.visit("/")
+    tab.visit(address)
+    expect tab.count(css(".buttons button")) == buttons
+    before = situation(tab)
+    wait(6s)
+    match press {
+      :tap => tab.tap(button)
+      :unsteady_tap => {
+        tab.finger_down(button, 20, 10)
+        tab.finger_move(button, 23, 12)
+        wait(200ms)
+        tab.finger_up()
+      }
+      :tap_after_a_swipe => {
+        tab.finger_down(button, 20, 10)
+        tab.finger_move(button, 20, 200)
+        tab.finger_up()
+        tab.tap(button)
+      }
+      :tap_with_the_focus => {
+        tab.press_in(button, "shift")
+        tab.tap(button)
+      }
+      :mouse => tab.click(button)
+      :key => {
+        tab.tap(css(".hung"))
+        wait(6s)
+        tab.press_in(button, "enter")
+      }
+    }
+
+    if press is :tap | :unsteady_tap {
+      wait(1s)
+      expect (press, situation(tab)) == (press, before) and tab.count(css(".resting")) == 0
+      tab.tap(button)
+    }
+
+    expect (press, becomes_true(2s, () => situation(tab) != before)) == (press, true)
+  }
 }
 
 // The first line is the address, which gains a #.
