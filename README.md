@@ -11,7 +11,7 @@ It's written in Stet, whose pages are experimental, and has only been tried in C
 - **How it fits** shows which words were reused, and where they overlap.
 - **Stencil** prints the face or downloads it as an SVG at its real size. There's also a CSV of which letters to light when. The browser remembers the width, style and mirroring, as they were last set in any tab. They're no part of the design, so links, Undo and replacing the clock leave them alone. If they can't be read, they start at 300 mm, Solid and not mirrored. If they can't be saved, the page says so, and they last while it's open.
 - **Keep this face,** in the Stencil tab, fixes the plate, every letter and the places of the hidden names, so that you can go on changing what a clock says after you've cut it. Regrow, the shapes, the hidden names and the examples are then off. **Let it regrow** asks first, and grows the present phrases as if the face had never been kept. Keeping is part of the design, so it's saved and shared, and each of the two is one step for Undo.
-- **Full screen** shows just the clock, and **Copy a link** shares it, names and all. Your design is saved in the browser.
+- **Full screen** shows just the clock, and **Copy a link** shares it, names and all. The buttons on either clock fade after four seconds, and a tap then only brings them back. Your design is saved in the browser.
 - **Undo** goes back through every design that the tab has shown, including changes made in another tab, until it's closed or reloaded.
 
 ## Its rules

@@ -2,7 +2,7 @@ import widgets/dialog
 import widgets/toasts
 import ./state/screen
 import ./state/studio
-import ./views/big_clock { BigClock }
+import ./views/big_clock { BigClock, ClockButton }
 import ./views/shared_clock { SharedClock }
 import ./views/workshop { Workshop }
 
@@ -10,7 +10,7 @@ view Page() {
   <div on.keydown.escape={if screen.is_clock { screen.close_clock() }}>
     if screen.is_clock {
       <BigClock growth={studio.growth} shown={studio.current}>
-        <button on.click={screen.close_clock()}>"Back to the workshop"</button>
+        <ClockButton on.press={screen.close_clock()}>"Back to the workshop"</ClockButton>
       </BigClock>
     } else if screen.shared_code is some(code) {
       <SharedClock code={code}/>

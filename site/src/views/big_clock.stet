@@ -4,7 +4,11 @@ import ../state/dial
 import ../state/growing { Growth }
 import ./clock_face { ClockFace }
 
-// `children` are the buttons, which fade out while nobody is touching the page.
+// Whether the latest press was a tap that began while the buttons were faded. They're back before
+// its click comes, so by then it's too late to ask.
+var is_waking_tap = false
+
+// `children` are the ClockButtons, which fade out while nobody is touching the page.
 pub view BigClock(growth: Growth, shown: Design, children: view()) {
   var stirs = 0
   var is_resting = false
@@ -17,9 +21,15 @@ pub view BigClock(growth: Growth, shown: Design, children: view()) {
     @is_resting = true
   }
 
+  // The buttons stay in sight while the keyboard is on one of them.
+  fn are_faded() -> Bool {
+    @is_resting and Window.find(".big-clock :focus-visible", "").is_empty()
+  }
+
   <main
     class="big-clock finish-{shown.finish.name} shape-{shown.recipe.shape.name}"
     class.resting={@is_resting}
+    on.pointerdown={@is_waking_tap = (event.touch or event.pen) and are_faded()}
     on.pointermove={@stirs += 1}
     on.pointerup={@stirs += 1}
   >
@@ -32,4 +42,11 @@ pub view BigClock(growth: Growth, shown: Design, children: view()) {
       </div>
     }
   </main>
+}
+
+// A click that comes from the keyboard has no count.
+pub view ClockButton(on.press, children: view(), ...button) {
+  <button ... on.click={if event.click_count == 0 or not @is_waking_tap { on.press() }}>
+    children()
+  </button>
 }

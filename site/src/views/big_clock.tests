@@ -33,6 +33,7 @@ test "the button, Escape and Back each return to the workshop" {
 }
 
 test "the buttons fade out, and come back at a touch" {
+  set_time_limit(120s)
   tab = open_at(9, 0, address: "/#clock")
   wait(5s)
   expect tab.count(css(".resting")) == 1

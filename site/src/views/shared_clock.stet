@@ -4,7 +4,7 @@ import ../rules/design { Design, first_design }
 import ../state/growing
 import ../state/screen
 import ../state/studio
-import ./big_clock { BigClock }
+import ./big_clock { BigClock, ClockButton }
 
 pub view SharedClock(code: Str) {
   if design.from_code(code) is some(gift) {
@@ -22,9 +22,9 @@ view Gift(gift: Design) {
   live nursery = growing.nursery(gift.recipe, gift.kept, gift.is_new)
 
   <BigClock growth={@nursery.growth} shown={gift}>
-    <button on.click={screen.fill_screen()}>"Full screen"</button>
-    <button on.click={screen.close_clock()}>"Make your own"</button>
-    <button class="primary" on.click={adopt(gift)}>"Edit a copy"</button>
+    <ClockButton on.press={screen.fill_screen()}>"Full screen"</ClockButton>
+    <ClockButton on.press={screen.close_clock()}>"Make your own"</ClockButton>
+    <ClockButton class="primary" on.press={adopt(gift)}>"Edit a copy"</ClockButton>
   </BigClock>
 }
 
