@@ -93,6 +93,7 @@ pub fn from_code(code: Str) -> Design? {
 // This is none for a design whose kept face can't say its own phrases.
 pub fn from_json(text: Str) -> Design? {
   claim if result is some(opened) { opened.can_say_its_phrases() }
+  claim if result is some(opened) { opened.recipe.wording.has_distinct_starts() }
 
   found = try json.try_decode<Design>(text)
   if found.kept is some(kept) {

@@ -37,6 +37,13 @@ pub data Wording {
 
 pub Wording is Json
 
+// No two hourly phrases start at the same minute.
+pub spec fn Wording.has_distinct_starts(self) -> Bool {
+  every later in 0..@hourly.size {
+    every earlier in 0..later { @hourly[earlier].from != @hourly[later].from }
+  }
+}
+
 // The line of a Wording that speaks at some minute, by its position in its list.
 pub type Speaker = span(Int) | hourly(Int)
 
