@@ -39,7 +39,14 @@ Rules 8 and 9 hold wherever words are typed. The message names the first such ch
 
 An hour or a hidden name is entered by Enter, or by leaving its field in any way within the page, even by the browser's Back. If it's refused as the field is left, the message also shows in a corner of the window for ten seconds, whatever is on the screen by then.
 
-A refusal under rule 11 comes after any other complaint, and appears where the change was made. It saves nothing and makes no step for Undo, and one beside a line or under the hours goes away when the design next changes. It gives the first such minute from 00:00, on the 24-hour clock as in the lighting plan, with its phrase and the first word at which that can't be lit in any way. If the day lights letters that were never lit when the face was kept, the Stencil tab lists them. A link whose kept face can't say its own phrases has no clock in it, and such a saved design gives way to the first one.
+A refusal under rule 11 comes after any other complaint, and appears where the change was made. It saves nothing and makes no step for Undo, and one beside a line or under the hours goes away when the design next changes. It gives the first such minute from 00:00, on the 24-hour clock as in the lighting plan, with its phrase and the first word at which that can't be lit in any way. If the day lights letters that were never lit when the face was kept, the Stencil tab lists them.
+
+A link has no clock in it, and a saved design gives way to the first one, if it has any of these. The page never makes one.
+
+- An hourly phrase with a square bracket that isn't part of [hour] or [next].
+- Two hourly phrases that start at the same minute.
+- A kept face that can't say its own phrases.
+- A kept face with a cell that isn't what the page would put in one, which is a single letter, digit or & with any marks, in capitals.
 
 The rude words are ANUS, ARSE, COCK, CUNT, DICK, FART, FUCK, PISS, SHIT, SLUT, TITS, TWAT and WANK. **Other words and other languages aren't looked for.** A face has one if its letters are in neighboring cells, left to right or top to bottom, lit or dark. The notch of a heart parts two cells, and a letter with an accent is another letter. A word doesn't count anywhere on the face if it's part of a word that the clock says, or of a hidden name, as in "peacock" or Dickon. A line that never shows excuses nothing.
 

@@ -1,6 +1,7 @@
 // Everything that a person chooses about their clock. This is what's saved.
 import codec
 import json { Json }
+import ./entries
 import ./examples { Example }
 import ./grow { Recipe }
 import ./keeping { Kept }
@@ -90,12 +91,20 @@ pub fn from_code(code: Str) -> Design? {
   from_json(try bytes.utf8())
 }
 
-// This is none for a design whose kept face can't say its own phrases.
+// This is none for a design with hourly phrases that the page would never have taken, or whose kept
+// face is damaged or can't say its own phrases. Characters that are refused today don't count,
+// since an older design may have them.
 pub fn from_json(text: Str) -> Design? {
   claim if result is some(opened) { opened.can_say_its_phrases() }
   claim if result is some(opened) { opened.recipe.wording.has_distinct_starts() }
 
   found = try json.try_decode<Design>(text)
+  hourly = found.recipe.wording.hourly
+  for at, line in hourly {
+    if hourly[..at].any(earlier => earlier.from == line.from) { return none }
+    if entries.has_stray_bracket(line.saying, entries.hourly_blanks) { return none }
+  }
+
   if found.kept is some(kept) {
     _ = kept.clock(found.recipe) catch _ { return none }
   }

@@ -52,14 +52,19 @@ fn is_right_to_left(sign: Char) -> Bool {
       | 0x1e800..=0x1efff
 }
 
+// Whether it has a square bracket that isn't part of one of these blanks.
+pub fn has_stray_bracket(saying: Str, blanks: [Blank]) -> Bool {
+  var rest: Text = saying
+  for blank in blanks { rest = rest.replace(blank.mark, " ") }
+
+  rest.has('[') or rest.has(']')
+}
+
 pub fn read_saying(text: Str, blanks: [Blank]) -> Saying {
   if objection_to(text) is some(objection) { fail objection }
   saying = tidied(text)
   if not spelling.has_letter(saying) { fail Mistake { message: "Write at least one word." } }
-  var rest: Text = saying
-  for blank in blanks { rest = rest.replace(blank.mark, " ") }
-
-  if rest.has('[') or rest.has(']') {
+  if has_stray_bracket(saying, blanks) {
     marks = blanks.map(blank => blank.mark).join(" or ")
     fail Mistake { message: "Square brackets are only for {marks}." }
   }

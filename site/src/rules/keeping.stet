@@ -74,7 +74,7 @@ fn Kept.as_cut(self, take names: List<Word>) -> Face? {
   }
 
   cells = @grid.rows.flat_map(row => row.filter_map(cell => cell))
-  if not cells.all(letter => spelling.has_letter(letter)) { return none }
+  if not cells.all(letter => spelling.is_one_letter(letter)) { return none }
   if not @phrases.all(phrase => phrase.all(word => 0 <= word < @words.size)) { return none }
   lit = @phrases.map(phrase => phrase.map(word => @words[word]))
   day = lit.map(runs => runs.map(run => letters_across(@grid, run)))

@@ -33,6 +33,9 @@ pub fn with_line(wording: Wording, line: Line, replaced: Line?) -> Wording {
   // A line that's saved as it was changes nothing, whatever has become of the wording meanwhile.
   claim if replaced == some(line) { succeeds and result == wording }
 
+  // A design without this wouldn't open again.
+  claim if succeeds and wording.has_distinct_starts() { result.has_distinct_starts() }
+
   if replaced == some(line) { return wording }
   var hourly = wording.hourly.filter(other => replaced != some(:hourly(other)))
   var spans = wording.spans.filter(other => replaced != some(:span(other)))
@@ -65,6 +68,8 @@ pub fn with_line(wording: Wording, line: Line, replaced: Line?) -> Wording {
 
 // The last hourly phrase stays, since it's what covers the minutes that no span does.
 pub fn without_line(take wording: Wording, line: Line) -> Wording {
+  claim if old wording.has_distinct_starts() { result.has_distinct_starts() }
+
   hourly = wording.hourly.filter(other => line != :hourly(other))
   if hourly.is_empty() { return wording }
   Wording { ..wording, hourly, spans: wording.spans.filter(other => line != :span(other)) }

@@ -28,6 +28,9 @@ pub fn phrase_of(text: Str) -> Phrase {
 // A name is hidden in one piece, so Mary Jo is MARYJO.
 pub fn letters_of(text: Str) -> Word { phrase_of(text).flat_map(word => word) }
 
+// Whether this is just what `phrase_of` would put in one cell.
+pub fn is_one_letter(text: Str) -> Bool { letters_of(text) is [only] and only == text }
+
 pub fn text_of(phrase: [Word]) -> Text { phrase.map(word => word.join("")).join(" ") }
 
 // Unicode counts one of the apostrophes as a letter.

@@ -23,3 +23,18 @@ test "any one letter makes a word, so no saying leaves the clock dark" {
     if has_letter(text) { expect not phrase_of(text).is_empty() }
   }
 }
+
+// A kept face is only opened if this holds of its cells, so a cell that failed would lose a clock.
+test "whatever is put in a cell is one letter by itself, for any character among others" {
+  set_time_limit(120s)
+  pattern = each("#", "a#", "#a", "#\u{301}", "ᾳ#\u{308}", "क\u{94d}#ำ")
+  for code in 0..0x110000 {
+    sign = Char.of(code) else continue
+    if unicode.category(sign) is :unassigned | :private_use { continue }
+    for letter in letters_of(pattern.replace("#", "{sign}")) { expect is_one_letter(letter) }
+  }
+}
+
+test "that's so of any text" (text: Text) {
+  expect letters_of(text).all(letter => is_one_letter(letter))
+}
