@@ -37,7 +37,7 @@ It's written in Stet, whose pages are experimental, and has only been tried in C
 
 Rules 8 and 9 hold wherever words are typed. The message names the first such character, ahead of any other complaint about that text. What's refused isn't saved and makes no step for Undo, and a hidden name stays if its correction is refused. An older design that has such a character opens with the same face, and that line or name stays until it's removed or rewritten. Save refuses such a line, but entering a name unchanged does nothing.
 
-An hour or a hidden name is entered by Enter, or by leaving its field in any way within the page, even by the browser's Back. If it's refused as the field is left, the message also shows in a corner of the window for ten seconds, whatever is on the screen by then.
+An hour or a hidden name is entered by Enter, or by leaving its field in any way within the page, even by the browser's Back. If it's refused as the field is left, the message also shows in a corner of the window for ten seconds, whatever is on the screen by then. A name is refused that way too if another tab has only just kept the face.
 
 A refusal under rule 11 comes after any other complaint, and appears where the change was made. It saves nothing and makes no step for Undo, and one beside a line or under the hours goes away when the design next changes. It gives the first such minute from 00:00, on the 24-hour clock as in the lighting plan, with its phrase and the first word at which that can't be lit in any way. If the day lights letters that were never lit when the face was kept, the Stencil tab lists them.
 
@@ -64,6 +64,14 @@ Apostrophes are dropped, including ‘, ´ and the other marks that get typed fo
 - A tab that has been open since before faces could be kept doesn't know of them, and lets one go if it saves. If a newer tab was open too, its Undo brings the face back.
 - Each face that's passed over has to be grown first, so a change can take ten times as long. A contrived clock of 1,089 letters that's always rude takes 9 seconds. The page can be used meanwhile, and opening the clock again grows just the one face.
 - A tab that has been open since before rude words were looked for neither passes over them nor says so. Reload it.
+- A saved design that can't be read gives way to the first one without a word.
+- Any real edit to a face that isn't kept makes a new face, even "one" to "One".
+- A name that's corrected to another hidden one merges with it.
+- A line that's edited in two tabs can become two lines.
+- A soft hyphen ends a word, and letters that only look alike, such as a Cyrillic А, don't count in rude words.
+- A blank needs a space beside it to be reused. Without one, it makes a different word in each hour.
+- While the "couldn't be saved" notice is showing, it adds a sheet to the printout.
+- Screen readers hear a refused name as added, and then as refused.
 - The search stays as it is, since cut clocks (rule 7) matter more than a smaller or quicker answer for contrived phrases. Those can take 39 columns where 23 would do, or over a minute to be refused.
 
 ## What's proved
@@ -79,6 +87,8 @@ The proofs are about the rules' own code, in site/src/rules. That the page calls
 - **Rule 12:** where each phrase lights on a kept face, and which minute, phrase and word a refusal is about (relighting.stet). Writing the refusal's sentence is only tested.
 - **Which rude word a face has:** the first in the list that it spells by accident, and none only if there's none (manners.stet). That the code's list is the one above is only tested.
 - **Which face rule 13 uses:** the first clean one of ten, or else the first. Words that fit on the first try always get a clock (passing_over.stet). Choosing that face leaves the phrases, names, shape and color alone (`Design.settled` in design.stet).
+- **Saving a line as it was leaves the phrases as they are** (`with_line` in lines.stet). That the dialog gives the line back as it was, and that Undo and Redo are left alone, is only tested.
+- **No link or saved design opens with two hourly phrases at one minute,** and adding, changing or removing a line never makes such a pair (`from_json` in design.stet, lines.stet). The checks of a link's brackets and cells are only tested.
 - **Adding a name never costs another.** A hidden name that you leave alone stays hidden, whatever else is added or refused (`read_names` in entries.stet). That a name stays when its own correction is refused is only tested.
 
 The proofs also stop at these five things, which are only tested:
@@ -97,6 +107,9 @@ The proofs also stop at these five things, which are only tested:
 - **Rules 8 and 9.** rules/entries.tests tries each letter, mark, number, punctuation mark and symbol in Unicode 17, as a phrase and as a name, and refusals.tests tries each place where words are typed.
 - **Rule 10 on the page:** that every control, Undo and a second tab leave a kept face alone, even in a tab that hasn't heard of the keeping (kept_in_tabs.tests). Also that any grown face can be kept, and the list of letters that were always dark.
 - **Rules 13 and 14 on the page:** which changes pass over a face, their one step for Undo, and where the message shows (rude_words.tests). Also older designs, and a reload, a link, Undo or a second tab in the middle of passing over (rude_in_tabs.tests).
+- **Which lines show.** On drawn days, a line has a minute to be seen at just if rewording it would change the clock, and it would change it at that minute (rules/lines.tests).
+- **Saving, leaving and tapping:** each line, hour and name entered unchanged (idle_save.tests), each field left in each way (leaving_fields.tests), and each faded button pressed by finger, mouse and key (views/big_clock.tests). A pen counts as a finger, which isn't tested.
+- **Edited links.** Drawn hourly phrases and cells open just if the page could have made them (rules/design.tests). Whatever any one character puts in a cell, alone or beside a few others, is accepted (rules/spelling.tests).
 - That the screen, the stencil and the figures match the face, and all the editing, saving and sharing, including the stencil's settings.
 - That no piece of a stencil's letter falls out. That's tested on the outlines, and none has been cut. The alphabet has A to Z, the digits, & and ten accents. Other letters, such as Ø or Ж, use the device's font, so nothing checks their size, and the Stencil tab names them.
 - **Rule 7.** Unless its face is kept, a design is saved and shared as its phrases and a seed, and its face is grown again from those. So **a change to the search rearranges clocks that people have already cut**. site/src/already_cut.tests pins an old link in each shape, with its face and lighting plan, and the cells of every plate. grow.tests pins one face whose words are listed by position. A change that only moved other households' letters would get past it.
