@@ -7,7 +7,7 @@ import sha256
 import test_tabs { BrowserTab, becomes_true, css, open_blank_tab }
 import ./helpers { drawn, let_it_grow, open_at }
 import ./rules/design
-import ./rules/grow
+import ./rules/samples { grown_from, picture_of }
 import ./rules/shapes { Shape }
 import ./rules/stencil
 
@@ -36,9 +36,8 @@ test "in each shape, an old link grows the same letters and lights them at the s
   set_time_limit(120s)
   clock = cut_clock(each(Shape.all))
   shared = design.from_code(clock.link.cut('=').1 else "") else panic("the link can't be read")
-  grown = grow.grow(shared.recipe) else panic("it didn't fit")
-  expect grown.face.grid.rows.map(row => row.map(cell => cell else ".").join("")).join("\n")
-    == clock.picture
+  grown = grown_from(shared.recipe)
+  expect picture_of(grown.face.grid) == clock.picture
   expect codec.hex(sha256.sha256(stencil.lighting_plan(grown.face))) == clock.plan_digest
 }
 

@@ -1,4 +1,5 @@
 import ./lines
+import ./samples { grown_from }
 import ./spelling
 import ./wording { Hourly, Saying }
 
@@ -65,7 +66,7 @@ test "a kept face opens just if each cell has what the page would put in one" {
   made.recipe.wording = Wording { ..Example.hungry.wording(), spans: [] }
   made.recipe.wording.hourly[0].saying = "tea"
   made.recipe.names = []
-  face = (grow.grow(made.recipe) else panic("it fits")).face
+  face = grown_from(made.recipe).face
   spare_row = if face.is_lit(0, 0, 0) { 1 } else { 0 }
   first = each(signs)
   for second in [""] + signs {

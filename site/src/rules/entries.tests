@@ -1,15 +1,5 @@
 import unicode
-
-// Every character in one of Unicode's classes, as a regular expression would name it.
-fn all_in(class: Str) -> List<Text> {
-  ranges = unicode.property_ranges(class) else panic("there's no such class")
-  var found = List<Text>()
-  for range in ranges.chunks(2) {
-    for code in range[0]..=range[1] { found.push("{Char.of(code) else continue}") }
-  }
-
-  found
-}
+import ./samples { all_in }
 
 // What's said about this text as a phrase, and as a name.
 fn complaints(text: Str) -> (Text?, Text?) {

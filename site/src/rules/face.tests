@@ -1,14 +1,4 @@
-// In these grids, a dot is a cell that the shape leaves out.
-fn grid_of(text: Str) -> Grid {
-  rows = text.split(' ').list().map(row => row.bytes.map(byte => cell_of(byte)))
-  Grid { rows }
-}
-
-fn cell_of(byte: u8) -> Letter? {
-  if byte == '.' { none } else { "{Char(byte)}" }
-}
-
-fn across(row: u8, column: u8, size: u8) -> Run { Run { row, column, size } }
+import ./samples { across, grid_of }
 
 fn accepts(grid: Str, phrase: Str, take runs: List<Run>) -> Bool {
   layout = Layout { grid: grid_of(grid), lit: [runs], hidden: [] }

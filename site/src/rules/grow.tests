@@ -2,16 +2,9 @@ import codec
 import sha256
 import ./by_hand { day_of, day_wired_from }
 import ./examples { Example }
+import ./samples { grown_from, picture_of, recipe_for }
 import ./stencil
 import ./wording { Hourly, Minute, MinutePast, Span }
-
-fn recipe_for(sayings: [Text], shape: Shape = :square, seed: u32 = 1) -> Recipe {
-  hourly = List.filled_by(sayings.size, at => Hourly { from: at, saying: sayings[at] })
-  wording = Wording { hourly, spans: [], hour_names: examples.english_hours }
-  Recipe { wording, shape, names: [], seed }
-}
-
-fn grown_from(recipe: Recipe) -> Grown { grow(recipe) else panic("it didn't fit") }
 
 // Reads the face as a person would, a cell at a time. Only a dark letter or the end of a row ends a
 // word, so words that touch, overlap or are out of order all come out wrong.
@@ -123,8 +116,7 @@ test "thirty tunes that each end on the hour fit a wide plate" {
   }
 
   // No link in already_cut/ has its words listed by position, so this pins one face that does.
-  letters = face.grid.rows.map(row => row.map(cell => cell else ".").join("")).join("\n")
-  expect codec.hex(sha256.sha256("{letters}\n{stencil.lighting_plan(face)}"))
+  expect codec.hex(sha256.sha256("{picture_of(face.grid)}\n{stencil.lighting_plan(face)}"))
     == "2c402afb447d07958c633478f55dbaafe3e37a3668c9c66d71212d78d9423871"
 }
 

@@ -2,10 +2,9 @@ import random
 import ./by_hand { day_of, day_wired_from }
 import ./design { Design, first_design }
 import ./examples { Example }
+import ./samples { grown_from }
 import ./stencil { Options }
 import ./wording { Hourly, Span }
-
-fn grown_from(recipe: Recipe) -> Grown { grow.grow(recipe) else panic("it didn't fit") }
 
 test "a face that's kept and saved has the same stencil and plan, in any shape and with new times" {
   set_time_limit(120s)

@@ -1,6 +1,6 @@
 import random
-import unicode
 import ./face { Layout, Run }
+import ./samples { grid_of }
 
 const listed: List<Text> = [
   "ANUS", "ARSE", "COCK", "CUNT", "DICK", "FART", "FUCK", "PISS", "SHIT", "SLUT", "TITS", "TWAT",
@@ -11,10 +11,7 @@ const listed: List<Text> = [
 // the clock says and a hidden name.
 fn found_in(rows: Str, said: Str = "tea", name: Str = "Al") -> Text? {
   (word, hidden) = (spelling.letters_of(said), spelling.letters_of(name))
-  var cells = rows.split(' ').list().map(row => {
-    unicode.graphemes(row).map(cell => if cell == "." { none } else { some(Letter(cell)) })
-  })
-
+  var cells = grid_of(rows).rows
   top = u8(cells.size)
   cells.extend([[], word.map(letter => some(letter)), [], hidden.map(letter => some(letter))])
   layout = Layout {

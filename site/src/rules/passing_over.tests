@@ -1,13 +1,6 @@
 import random
-import ./examples
-import ./shapes { Shape }
-import ./wording { Hourly, Wording }
-
-fn recipe_for(sayings: [Text], seed: u32, shape: Shape = :square) -> Recipe {
-  hourly = List.filled_by(sayings.size, at => Hourly { from: at, saying: sayings[at] })
-  wording = Wording { hourly, spans: [], hour_names: examples.english_hours }
-  Recipe { wording, shape, names: [], seed }
-}
+import ./samples { recipe_for }
+import ./wording
 
 // What so many presses of Regrow would show, if nothing were passed over: a c for a clean face, an
 // r for a rude one, and a dot where the words don't fit.
@@ -23,14 +16,14 @@ fn faces_from(recipe: Recipe, count: Int) -> Text {
 }
 
 // About half of these faces spell FART or TITS.
-fn risky(seed: u32) -> Recipe { recipe_for(["xfar", "arty", "tit", "its"], seed) }
+fn risky(seed: u32) -> Recipe { recipe_for(["xfar", "arty", "tit", "its"], seed: seed) }
 
 // These words only just fit, so some seeds find no way. A spare T after one of them is rude.
 fn crowded(seed: u32) -> Recipe {
   var rng = random.new(1)
   words = ["b", "c", "d", "e", "f", "g", "h", "j"].map(letter => "{letter}{letter}[hour]shi")
   sayings = List.filled_by(18, _ => List.filled_by(5, _ => words[rng.below(8)]).join(" "))
-  var recipe = recipe_for(sayings, seed, shape: :wide)
+  var recipe = recipe_for(sayings, shape: :wide, seed: seed)
   recipe.wording.hour_names = List.filled(12, wording.Name("tzzzzzzzzzzzzzzz"))
   recipe
 }

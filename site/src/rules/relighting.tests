@@ -1,15 +1,11 @@
 import random { Rng }
 import ./face { Grid }
+import ./samples { across, grid_of }
 import ./spelling { Letter }
 
-// In `picture` a dot is a cell that the shape leaves out. `said` has each phrase's places.
+// `said` has each phrase's places.
 fn cut_face(picture: Str, take said: List<List<Run>>, take hidden: List<Run> = []) -> Face {
-  rows = picture.split(' ').list().map(row => row.bytes.map(byte => cell_of(byte)))
-  face_on(Grid { rows }, said, hidden)
-}
-
-fn cell_of(byte: u8) -> Letter? {
-  if byte == '.' { none } else { "{Char(byte)}" }
+  face_on(grid_of(picture), said, hidden)
 }
 
 fn face_on(take grid: Grid, take lit: List<List<Run>>, take hidden: List<Run>) -> Face {
@@ -25,10 +21,6 @@ fn cells_of(run: Run) -> List<(Int, Int)> {
 
 fn letters_in(grid: Grid, run: Run) -> Word {
   cells_of(run).map(((row, column)) => grid.rows[row][column] else ".")
-}
-
-fn across(row: Int, column: Int, size: Int) -> Run {
-  Run { row: u8(row), column: u8(column), size: u8(size) }
 }
 
 // Where each word starts, or else the word that has no place.
@@ -111,8 +103,8 @@ fn drawn_phrase(edit rng: Rng) -> Phrase {
 }
 
 fn drawn_face(edit rng: Rng) -> Face {
-  rows = List.filled_by(3, _ => List.filled_by(7, _ => cell_of("AAABBB."[rng.below(7)])))
-  grid = Grid { rows }
+  rows = List.filled_by(3, _ => List.filled_by(7, _ => "{Char("AAABBB."[rng.below(7)])}").join(""))
+  grid = grid_of(rows.join(" "))
   name = Run { ..across(rng.below(2), rng.below(6), 2), is_down: rng.below(2) == 0 }
   hidden = [name].filter(run => not letters_in(grid, run).has("."))
   var said = Map<Phrase, List<Run>>()

@@ -1,8 +1,8 @@
-import unicode
 import ./by_hand { day_of, day_wired_from }
 import ./examples { Example }
 import ./face { Grid, Layout, Run }
 import ./grow { Recipe }
+import ./samples { all_in, grown_from }
 import ./shapes { Shape }
 import ./wording { Span, Wording }
 
@@ -60,7 +60,7 @@ test "newly lit letters are listed once each, in reading order, and counted as i
 }
 
 fn face_of(take wording: Wording, shape: Shape) -> Face {
-  grow.grow(Recipe { wording, shape, names: ["Zoë", "Al"], seed: 7 })?.face else panic("it fits")
+  grown_from(Recipe { wording, shape, names: ["Zoë", "Al"], seed: 7 }).face
 }
 
 test "every example, wired from its plan, says the right thing all day in every shape" {
@@ -90,29 +90,19 @@ test "a cell with a comma or a quote in it doesn't break the plan's columns" {
   expect day_wired_from(lighting_plan(face), face.grid) == day_of(wording)
 }
 
-fn characters_with(property: Str) -> List<Char> {
-  ranges = unicode.property_ranges(property) else panic("Unicode has that property")
-  var found = List<Char>()
-  for range in ranges.chunks(2) {
-    for code in range[0]..=range[1] { found.push(Char.of(code) else continue) }
-  }
-
-  found
-}
-
 // A picture keeps its own colors, so it can't be lit or darkened, and it can't be cut out.
 test "no emoji, by itself or beside a letter, is drawn as a picture" {
   set_time_limit(120s)
 
   // The two at the end turn the character before them into a picture.
-  pictures = Set.of(characters_with("Emoji_Presentation") + ['\u{fe0f}', '\u{20e3}'])
+  pictures = Set.of(all_in("Emoji_Presentation") + ["\u{fe0f}", "\u{20e3}"])
 
   // The Malayalam letter shares its cell with whatever comes after it.
   (before, after) = (each("", "ж", "ж\u{200d}", "\u{d4e}"), each("", "\u{fe0f}", "\u{20e3}"))
-  for emoji in characters_with("Emoji") {
+  for emoji in all_in("Emoji") {
     for letter in spelling.letters_of("{before}{emoji}{after}") {
       drawn = cutout(letter, 0, 0).text()
-      expect (letter, drawn.chars.any(c => pictures.has(c))) == (letter, false)
+      expect (letter, drawn.chars.any(c => pictures.has("{c}"))) == (letter, false)
       expect not drawn.contains("></text>")
     }
   }
