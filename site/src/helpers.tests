@@ -1,8 +1,9 @@
+// What the page's tests share. The helpers that need no page are in rules/samples.tests.
 import json
 import test_tabs { BrowserTab, becomes_true, css, open_blank_tab, wait }
 import ./rules/design { Design, first_design }
-import ./rules/grow
 import ./rules/keeping { Kept }
+import ./rules/samples { grown_from }
 import ./rules/wording { Hourly }
 
 // Opens the page at this time of day in UTC, and waits for the clock to grow.
@@ -22,18 +23,22 @@ pub fn open_at(
   tab
 }
 
-// The clock has one word, so that it grows quickly.
-pub fn small_design() -> Design {
+// The clock has one phrase, so that it grows quickly.
+pub fn small_design(saying: Str = "tea") -> Design {
   var small = first_design()
-  small.recipe.wording.hourly = [Hourly { from: 0, saying: "tea" }]
+  small.recipe.wording.hourly = [Hourly { from: 0, saying }]
   small.recipe.wording.spans = []
   small.recipe.names = []
   small
 }
 
 pub fn with_face_kept(take design: Design) -> Design {
-  grown = grow.grow(design.recipe) else panic("it didn't fit")
-  Design { ..design, kept: Kept(grown.face) }
+  Design { ..design, kept: Kept(grown_from(design.recipe).face) }
+}
+
+// What `rows` should read from the page, once this design's recipe has grown.
+pub fn rows_of(design: Design) -> List<Text> {
+  grown_from(design.recipe).face.grid.rows.map(row => row.filter_map(cell => cell).join(""))
 }
 
 // Opens the page in a browser that has this design saved.
@@ -43,6 +48,10 @@ pub fn open_saved(saved: Design) -> BrowserTab {
   tab.visit("/")
   let_it_grow(tab)
   tab
+}
+
+pub fn saved(tab: BrowserTab) -> Design {
+  json.decode<Design>(tab.stored(:local, "design") else "")
 }
 
 pub fn let_it_grow(tab: BrowserTab) {
@@ -94,11 +103,69 @@ pub fn lit(tab: BrowserTab, picture: Str = ".wall") -> Text {
   text
 }
 
+// The refusals that are drawn where they were made. Toasts aren't among them.
+pub fn refusals(tab: BrowserTab, within: Str = "body") -> List<Text> {
+  tab.texts(css("{within} .danger[role=alert]"))
+}
+
+pub fn click_all(tab: BrowserTab, buttons: [Str]) {
+  for button in buttons { tab.click(button) }
+}
+
+pub fn click_if_enabled(tab: BrowserTab, button: Str) {
+  if not tab.is_disabled(button) { tab.click(button) }
+}
+
+// Each place where words are typed.
+pub type Field =
+  | special_time(from: Text, until: Text)
+  | hourly_phrase(minute: Int)
+  | hour(Int)
+  | name
+  | correction(of: Text)
+
+// Goes to the field, and leaves the text in it without entering it.
+pub fn type_in(tab: BrowserTab, field: Field, text: Str) {
+  match field {
+    :special_time(from, until) => {
+      tab.click("Add a special time")
+      tab.type("What you say", text)
+      tab.type("From", from)
+      tab.type("Until", until)
+    }
+    :hourly_phrase(minute) => {
+      tab.click("Add an hourly phrase")
+      tab.type("From this many minutes past", "{minute}")
+      tab.type("What you say", text)
+    }
+    :hour(hour) => {
+      tab.click("Phrases")
+      tab.type("Word for {hour}", text)
+    }
+    :name | :correction(_) => {
+      tab.click("Shape & names")
+
+      // A click on a name puts it back in the field.
+      if field is :correction(name) { tab.click(name) }
+      tab.type("Names to hide", text)
+    }
+  }
+}
+
+pub fn enter(tab: BrowserTab, field: Field, text: Str) {
+  type_in(tab, field, text)
+  tab.press("enter")
+}
+
+// Several names that are pasted at once are read together.
+pub fn paste_names(tab: BrowserTab, field: Field, text: Str) {
+  type_in(tab, field, "")
+  tab.paste("Names to hide", text)
+  tab.press("enter")
+}
+
 pub fn add_span(tab: BrowserTab, from: Str, until: Str, saying: Str) {
-  tab.click("Add a special time")
-  tab.type("What you say", saying)
-  tab.type("From", from)
-  tab.type("Until", until)
+  type_in(tab, :special_time(from, until), saying)
   tab.click("Save")
   let_it_grow(tab)
 }
@@ -109,6 +176,22 @@ pub fn move(tab: BrowserTab, saying: Str, from: Str, until: Str) {
   tab.type("Until", until)
   tab.click("Save")
   let_it_grow(tab)
+}
+
+pub fn reword(tab: BrowserTab, before: Str, after: Str) {
+  tab.click("Change {before}")
+  tab.type("What you say", after)
+  tab.click("Save")
+  let_it_grow(tab)
+}
+
+// Presses one of the Stencil tab's buttons. A download waits its turn if there have just been ten
+// others.
+pub fn download(tab: BrowserTab, button: Str) -> Text {
+  earlier = tab.downloads().size
+  tab.click(button)
+  expect becomes_true(5s, () => tab.downloads().size > earlier)
+  tab.downloads()[earlier].text()
 }
 
 pub fn link_from(tab: BrowserTab) -> Text {

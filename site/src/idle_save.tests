@@ -1,7 +1,9 @@
 // Saving what hasn't been changed changes nothing.
 import json
 import test_tabs { BrowserTab, css }
-import ./helpers { add_span, let_it_grow, open_at, open_saved, rows, small_design }
+import ./helpers {
+  add_span, click_all, let_it_grow, open_at, open_saved, refusals, rows, small_design,
+}
 import ./rules/design { Design, first_design }
 import ./rules/wording { Hourly, Span }
 
@@ -17,8 +19,7 @@ test "a line that starts with another keeps its place, the face and Redo" {
   set_time_limit(120s)
   tab = open_at(9, 0)
   add_span(tab, "17:00", "17:10", "it's time")
-  for button in ["Shape & names", "Berry", "Undo", "Phrases"] { tab.click(button) }
-
+  click_all(tab, ["Shape & names", "Berry", "Undo", "Phrases"])
   save_unchanged(tab, "it's teatime")
   expect tab.texts(css("#spans .saying"))[4..6] == ["it's teatime", "it's time"]
   expect rows(tab)[0] == "SHOESITSINAO"
@@ -69,8 +70,7 @@ test "no line, hour or name changes anything when it's entered as it was" {
   set_time_limit(120s)
   untidy = untidy_design()
   tab = open_saved(untidy)
-  for button in ["Regrow", "Undo"] { tab.click(button) }
-
+  click_all(tab, ["Regrow", "Undo"])
   let_it_grow(tab)
   match each("lines", "hours", "names") {
     "lines" => for at in 1..=4 {
@@ -101,7 +101,7 @@ test "no line, hour or name changes anything when it's entered as it was" {
 
 fn expect_untouched(tab: BrowserTab, saved: Design) {
   expect tab.stored(:local, "design") == json.encode(saved)
-  expect tab.count(css("dialog")) == 0 and tab.texts(css(".danger[role=alert]")).is_empty()
+  expect tab.count(css("dialog")) == 0 and refusals(tab).is_empty()
 }
 
 test "an idle Save doesn't bring back a line that another tab has removed, moved or reworded" {

@@ -1,12 +1,11 @@
 // What a kept face can be made to say. Each test starts from the first design.
 import json
-import test_tabs { BrowserTab, becomes_true, css }
+import test_tabs { BrowserTab, css }
 import ./helpers {
-  add_span, let_it_grow, link_from, lit, move, open_at, open_saved, rows, small_design,
-  with_face_kept,
+  add_span, click_all, download, enter, let_it_grow, link_from, lit, move, open_at, open_saved,
+  refusals, reword, rows, rows_of, small_design, with_face_kept,
 }
 import ./rules/design { first_design }
-import ./rules/grow
 import ./rules/wording { Span }
 
 with test_tabs
@@ -17,24 +16,16 @@ const first_rows = "ITSHOESFARIN TOOQUARTERVA GONEARLYGTYN WAYBITHALFTA PASTEATI
 // This is quicker than waiting for the page to grow the face, and keeping it there.
 fn open_kept() -> BrowserTab { open_saved(with_face_kept(first_design())) }
 
-fn keep(tab: BrowserTab) {
-  for button in ["Stencil", "Keep this face", "Phrases"] { tab.click(button) }
-}
+fn keep(tab: BrowserTab) { click_all(tab, ["Stencil", "Keep this face", "Phrases"]) }
 
-fn complaints(tab: BrowserTab, place: Str = "body") -> List<Text> {
-  tab.texts(css("{place} .danger[role=alert]"))
-}
-
-fn download(tab: BrowserTab, button: Str) -> Text {
-  earlier = tab.downloads().size
+fn file_from(tab: BrowserTab, button: Str) -> Text {
   tab.click("Stencil")
-  tab.click(button)
-  expect becomes_true(5s, () => tab.downloads().size > earlier)
+  file = download(tab, button)
   tab.click("Phrases")
-  tab.downloads()[earlier].text()
+  file
 }
 
-fn plan(tab: BrowserTab) -> Text { download(tab, "Download the lighting plan") }
+fn plan(tab: BrowserTab) -> Text { file_from(tab, "Download the lighting plan") }
 
 fn dark_warnings(tab: BrowserTab) -> List<Text> {
   tab.click("Stencil")
@@ -48,29 +39,17 @@ fn lit_at(tab: BrowserTab, hour: Int, minute: Int) -> Text {
   lit(tab)
 }
 
-fn add_hourly(tab: BrowserTab, minute: Int, saying: Str) {
-  tab.click("Add an hourly phrase")
-  tab.type("What you say", saying)
-  tab.type("From this many minutes past", "{minute}")
-  tab.click("Save")
-}
-
-fn rename(tab: BrowserTab, hour: Int, name: Str) {
-  tab.type("Word for {hour}", name)
-  tab.press("enter")
-}
-
 test "keeping a face changes neither file, and moving a line then changes only the plan" {
   set_time_limit(120s)
   tab = open_at(9, 0)
-  (stencil, first_plan) = (download(tab, "Download the stencil"), plan(tab))
+  (stencil, first_plan) = (file_from(tab, "Download the stencil"), plan(tab))
   expect tab.count(css("#kept")) == 0
   keep(tab)
   expect tab.stored(:local, "design") == json.encode(with_face_kept(first_design()))
-  expect (download(tab, "Download the stencil"), plan(tab)) == (stencil, first_plan)
+  expect (file_from(tab, "Download the stencil"), plan(tab)) == (stencil, first_plan)
   move(tab, "shoes on now", "08:15", "08:30")
   expect rows(tab).join(" ") == first_rows
-  expect download(tab, "Download the stencil") == stencil
+  expect file_from(tab, "Download the stencil") == stencil
   expect plan(tab).contains(
     "\n08:12,ITS QUARTER PAST EIGHT,R1L1-L3 R2L4-L10 R5L1-L4 R7L6-L10\n"
       + "08:15,SHOES ON NOW,R1L3-L7 R3L2-L3 R9L10-L12\n"
@@ -81,8 +60,7 @@ test "keeping a face changes neither file, and moving a line then changes only t
 test "a face can't be kept while it's growing, or if it doesn't fit" {
   set_time_limit(120s)
   tab = open_saved(small_design())
-  for button in ["Stencil", "Regrow"] { tab.click(button) }
-
+  click_all(tab, ["Stencil", "Regrow"])
   expect tab.is_disabled("Keep this face")
   let_it_grow(tab)
   expect not tab.is_disabled("Keep this face")
@@ -97,19 +75,16 @@ test "letting a face regrow asks first, grows the present phrases, and is one st
   tab = open_kept()
   move(tab, "shoes on now", "08:15", "08:30")
   saved = tab.stored(:local, "design")
-  for button in ["Stencil", "Let it regrow", "Cancel"] { tab.click(button) }
-
+  click_all(tab, ["Stencil", "Let it regrow", "Cancel"])
   expect tab.stored(:local, "design") == saved and tab.is_disabled("Regrow")
-  for button in ["Let it regrow", "Let it go", "Phrases"] { tab.click(button) }
-
+  click_all(tab, ["Let it regrow", "Let it go", "Phrases"])
   let_it_grow(tab)
   var moved = first_design()
   moved.recipe.wording.spans[1] = Span { from: 495, until: 510, saying: "shoes on now" }
 
   // The first design's own seed gives a rude face here, and so does the next.
   moved.recipe.seed = 11
-  regrown = grow.grow(moved.recipe) else panic("it fits")
-  expect rows(tab) == regrown.face.grid.rows.map(row => row.filter_map(cell => cell).join(""))
+  expect rows(tab) == rows_of(moved)
   expect rows(tab).join(" ") != first_rows
   expect tab.stored(:local, "design") == json.encode(moved)
   expect not tab.is_disabled("Regrow") and tab.count(css("#kept")) == 0
@@ -123,11 +98,9 @@ test "new phrases light their words where those were lit before, if all of them 
   tab = open_kept()
   add_span(tab, "13:00", "13:10", "it's one")
   expect plan(tab).contains("\n13:00,ITS ONE,R1L1-L3 R6L2-L4\n")
-  tab.click("Change it's one")
-  tab.type("What you say", "one tea")
-  tab.click("Save")
+  reword(tab, "it's one", "one tea")
   expect plan(tab).contains("\n13:00,ONE TEA,R3L2-L4 R5L4-L6\n")
-  add_hourly(tab, 8, "it's gone [hour]")
+  enter(tab, :hourly_phrase(8), "it's gone [hour]")
   expect plan(tab).contains("\n01:08,ITS GONE ONE,R1L1-L3 R3L1-L4 R6L2-L4\n")
   expect lit_at(tab, 1, 8) == "ITS GONE ONE"
   expect rows(tab).join(" ") == first_rows
@@ -143,8 +116,7 @@ test "letters that were always dark are listed for as long as the day lights the
   expect plan(tab).contains("\n14:00,MEH,R5L9-L11\n")
   expect dark_warnings(tab)
     == ["These letters were always dark, so check that they have lights: R5L11, R12L8, R12L9."]
-  for button in ["Remove bed etc", "Remove meh"] { tab.click(button) }
-
+  click_all(tab, ["Remove bed etc", "Remove meh"])
   expect dark_warnings(tab) == []
 }
 
@@ -181,7 +153,7 @@ test "a special time that doesn't fit is refused, and the dialog keeps its text"
     ("a car", "A CAR", "CAR"),
   ] {
     add_span(tab, "13:00", "13:10", saying)
-    expect complaints(tab, "dialog")
+    expect refusals(tab, within: "dialog")
       == ["At 13:00 this face can't say {phrase}. There's no place for {word}."]
     expect tab.value("What you say") == saying
     tab.click("Cancel")
@@ -192,33 +164,33 @@ test "a special time that doesn't fit is refused, and the dialog keeps its text"
   expect tab.is_disabled("Undo") and not tab.is_disabled("Regrow")
 }
 
-test "the page's other complaints come first" {
+test "the page's other refusals come first" {
   set_time_limit(120s)
   tab = open_kept()
-  add_hourly(tab, 50, "zzz")
-  expect complaints(tab) == ["“it's nearly [next]” already starts at that minute."]
+  enter(tab, :hourly_phrase(50), "zzz")
+  expect refusals(tab) == ["“it's nearly [next]” already starts at that minute."]
   tab.type("From this many minutes past", "55")
   tab.click("Save")
-  expect complaints(tab) == ["At 01:55 this face can't say ZZZ. There's no place for ZZZ."]
+  expect refusals(tab) == ["At 01:55 this face can't say ZZZ. There's no place for ZZZ."]
   tab.click("Cancel")
-  rename(tab, 12, "Ⅻ")
-  expect complaints(tab) == ["The face can't show “Ⅻ”. Write it in letters or plain digits."]
+  enter(tab, :hour(12), "Ⅻ")
+  expect refusals(tab) == ["The face can't show “Ⅻ”. Write it in letters or plain digits."]
 }
 
 test "an hour's name or a removal is refused where it was tried, until the design changes" {
   set_time_limit(120s)
   tab = open_kept()
-  rename(tab, 12, "noon")
-  expect complaints(tab, "section:has(.names)")
+  enter(tab, :hour(12), "noon")
+  expect refusals(tab, within: "section:has(.names)")
     == ["At 11:42 this face can't say ITS QUARTER TO NOON. There's no place for NOON."]
   expect tab.value("Word for 12") == "twelve"
   tab.click("Remove it's time to eat")
-  expect complaints(tab, "#spans li:nth-child(3)")
+  expect refusals(tab, within: "#spans li:nth-child(3)")
     == ["At 12:42 this face can't say ITS QUARTER TO ONE. There's no place for ONE."]
   expect tab.is_visible("Change it's time to eat") and tab.is_disabled("Undo")
   add_span(tab, "12:40", "12:50", "eat")
-  expect complaints(tab) == []
-  rename(tab, 12, "ten")
+  expect refusals(tab) == []
+  enter(tab, :hour(12), "ten")
   expect lit_at(tab, 11, 42) == "ITS QUARTER TO TEN"
 }
 
@@ -229,11 +201,10 @@ test "a line that never shows needn't fit, and can't be uncovered" {
   expect tab.texts(css("li:has(.badge) .saying")) == ["time for cake"]
   expect tab.is_visible("Never shows")
   tab.click("Remove it's teatime")
-  expect complaints(tab)
-    == ["At 17:00 this face can't say TIME FOR CAKE. There's no place for FOR."]
+  expect refusals(tab) == ["At 17:00 this face can't say TIME FOR CAKE. There's no place for FOR."]
   expect tab.is_visible("Change it's teatime")
   move(tab, "it's teatime", "17:00", "17:39")
-  expect complaints(tab, "dialog")
+  expect refusals(tab, within: "dialog")
     == ["At 17:39 this face can't say TIME FOR CAKE. There's no place for FOR."]
 }
 
@@ -244,8 +215,7 @@ test "a kept face outlasts a reload, and goes with a link and a copy" {
   tab = open_at(8, 29)
   keep(tab)
   move(tab, "shoes on now", "08:15", "08:30")
-  for button in ["Shape & names", "Berry"] { tab.click(button) }
-
+  click_all(tab, ["Shape & names", "Berry"])
   tab.reload()
   expect rows(tab, ".wall .finish-berry").join(" ") == first_rows
   expect_kept(tab)

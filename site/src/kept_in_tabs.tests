@@ -2,7 +2,10 @@
 import json
 import random
 import test_tabs { BrowserTab, css }
-import ./helpers { add_span, let_it_grow, open_saved, rows, small_design, with_face_kept }
+import ./helpers {
+  add_span, click_all, click_if_enabled, let_it_grow, open_saved, rows, saved, small_design,
+  with_face_kept,
+}
 import ./rules/design { Design }
 import ./rules/wording { Span }
 
@@ -13,12 +16,6 @@ fn with_names() -> Design {
   small.recipe.names = ["Al"]
   small.recipe.wording.spans = [Span { from: 60, until: 70, saying: "eat" }]
   small
-}
-
-fn saved(tab: BrowserTab) -> Design { json.decode<Design>(tab.stored(:local, "design") else "") }
-
-fn click_all(tab: BrowserTab, buttons: [Str]) {
-  for button in buttons { tab.click(button) }
 }
 
 test "a tab that hasn't heard of the keeping can't move the letters" {
@@ -101,10 +98,7 @@ test "no letter changes in either tab, whatever is done in them to a kept face" 
       }
       3 => click_all(tab, ["Shape & names", ["Berry", "Ocean"][rng.below(2)]])
       4 => tab.reload()
-      else => {
-        button = ["Undo", "Redo"][rng.below(2)]
-        if not tab.is_disabled(button) { tab.click(button) }
-      }
+      else => click_if_enabled(tab, ["Undo", "Redo"][rng.below(2)])
     }
 
     if tab.is_visible("Cancel") { tab.click("Cancel") }

@@ -1,7 +1,9 @@
 // A refusal reaches the person, however they leave the field.
 import json
 import test_tabs { BrowserTab, css, open_blank_tab, wait }
-import ./helpers { open_saved, small_design, with_face_kept }
+import ./helpers {
+  Field, click_all, enter, open_saved, refusals, small_design, type_in, with_face_kept,
+}
 import ./rules/design { first_design }
 import ./rules/wording { Hourly }
 
@@ -21,8 +23,7 @@ test "an hour that a kept face can't say is refused out loud, though the click l
 
 fn hide_by_leaving(name: Str, button: Str) -> BrowserTab {
   tab = open_saved(first_design())
-  tab.click("Shape & names")
-  tab.type("Names to hide", name)
+  type_in(tab, :name, name)
   tab.click(button)
   tab
 }
@@ -51,37 +52,26 @@ test "a message that quotes a very long word still fits a phone" {
   expect not tab.overflows_horizontally(css("[data-kind=error]"))
 }
 
-type Field = hour | kept_hour | name | corrected_name
-
-// Starts over from a small clock, with a step to undo and the full-screen clock behind it, and
-// types.
-fn start_typing(tab: BrowserTab, field: Field, text: Str) {
+// Goes back to a small clock, with a step to undo and the full-screen clock behind it.
+fn start_over(tab: BrowserTab, is_kept: Bool = false) {
   var small = small_design()
   small.recipe.wording.hourly.push(Hourly { from: 30, saying: "[hour]" })
   small.recipe.wording.hour_names = List.filled(12, "ten")
   small.recipe.names = ["Al", "Jo"]
-  if field == :kept_hour { small = with_face_kept(small) }
+  if is_kept { small = with_face_kept(small) }
   tab.store(:local, "design", json.encode(small))
   tab.visit("/#clock")
 
   // Any message from the last try has gone by then.
   wait(11s)
-  for button in ["Back to the workshop", "Shape & names", "Berry"] { tab.click(button) }
-
-  if field is :hour | :kept_hour {
-    tab.click("Phrases")
-    tab.type("Word for 12", text)
-  } else {
-    if field == :corrected_name { tab.click("Al") }
-    tab.type("Names to hide", text)
-  }
+  click_all(tab, ["Back to the workshop", "Shape & names", "Berry"])
 }
 
 // Full screen is tried above, since it needs Chromium, which is slow.
 type Exit = other_panel | undo | remove | dialog_or_color | tab_key | back
 
 fn leave(tab: BrowserTab, field: Field, exit: Exit) {
-  is_hour = field is :hour | :kept_hour
+  is_hour = field is :hour(_)
   match exit {
     :other_panel => tab.click("How it fits")
     :undo => tab.click("Undo")
@@ -94,19 +84,20 @@ fn leave(tab: BrowserTab, field: Field, exit: Exit) {
 
 test "however a field is left, the page shows the message that Enter gives" {
   set_time_limit(120s)
-  (field, text, message) = each(
-    (Field.hour, "Ⅻ", "The face can't show “Ⅻ”. Write it in letters or plain digits."),
-    (Field.kept_hour, "zoo", "At 00:30 this face can't say ZOO. There's no place for ZOO."),
-    (Field.name, "JO!", "“JO!” is already hidden."),
-    (Field.corrected_name, "[Al]", "A name can't have square brackets."),
+  (field, is_kept, text, message) = each(
+    (Field.hour(12), false, "Ⅻ", "The face can't show “Ⅻ”. Write it in letters or plain digits."),
+    (Field.hour(12), true, "zoo", "At 00:30 this face can't say ZOO. There's no place for ZOO."),
+    (Field.name, false, "JO!", "“JO!” is already hidden."),
+    (Field.correction("Al"), false, "[Al]", "A name can't have square brackets."),
   )
   tab = open_blank_tab()
-  start_typing(tab, field, text)
-  tab.press("enter")
-  expect tab.texts(css(".danger[role=alert]")) == [message]
+  start_over(tab, is_kept: is_kept)
+  enter(tab, field, text)
+  expect refusals(tab) == [message]
   expect tab.screen().split_text(message).list().size == 2
   for exit in Exit.all {
-    start_typing(tab, field, text)
+    start_over(tab, is_kept: is_kept)
+    type_in(tab, field, text)
     expect not tab.screen().contains(message)
     leave(tab, field, exit)
     expect (exit, tab.is_visible(message)) == (exit, true)
@@ -115,10 +106,11 @@ test "however a field is left, the page shows the message that Enter gives" {
 
 test "what's good is saved, however its field is left" {
   set_time_limit(120s)
-  field = each(Field.hour, :name)
+  field = each(Field.hour(12), :name)
   tab = open_blank_tab()
   for exit in Exit.all {
-    start_typing(tab, field, "Bob")
+    start_over(tab)
+    type_in(tab, field, "Bob")
     leave(tab, field, exit)
     if exit == :undo { tab.click("Redo") }
     expect (exit, tab.stored(:local, "design")?.contains("Bob")) == (exit, some(true))

@@ -1,7 +1,9 @@
 // What the face can't say is refused as it's typed.
 import json
-import test_tabs { BrowserTab, css }
-import ./helpers { add_span, let_it_grow, lit, open_at, open_saved, rows }
+import test_tabs
+import ./helpers {
+  Field, add_span, click_all, enter, let_it_grow, lit, open_at, open_saved, refusals, rows, saved,
+}
 import ./rules/design { Design, first_design }
 import ./rules/examples
 import ./rules/grow { Recipe }
@@ -9,12 +11,10 @@ import ./rules/wording { Hourly, Span, Wording }
 
 with test_tabs
 
-fn complaints(tab: BrowserTab) -> List<Text> { tab.texts(css(".danger[role=alert]")) }
-
 test "a fraction is refused, and the dialog stays open for it to be spelled out" {
   tab = open_at(9, 10)
   add_span(tab, "09:00", "09:30", "½ past four")
-  expect complaints(tab) == ["The face can't show “½”. Write it in letters or plain digits."]
+  expect refusals(tab) == ["The face can't show “½”. Write it in letters or plain digits."]
   expect tab.value("What you say") == "½ past four"
   expect tab.is_disabled("Undo")
   tab.type("What you say", "half past four")
@@ -26,52 +26,29 @@ test "a fraction is refused, and the dialog stays open for it to be spelled out"
 
 test "an hour can't be named Ⅸ, but it can be named IX" {
   tab = open_at(9, 0)
-  tab.type("Word for 9", "Ⅸ")
-  tab.press("enter")
-  expect complaints(tab) == ["The face can't show “Ⅸ”. Write it in letters or plain digits."]
+  enter(tab, :hour(9), "Ⅸ")
+  expect refusals(tab) == ["The face can't show “Ⅸ”. Write it in letters or plain digits."]
   let_it_grow(tab)
   expect lit(tab) == "ITS NINE OCLOCK"
-  tab.type("Word for 9", "IX")
-  tab.press("enter")
+  enter(tab, :hour(9), "IX")
   let_it_grow(tab)
   expect lit(tab) == "ITS IX OCLOCK"
 }
 
 test "Hebrew is refused, and of that and a fraction the first is named" {
   tab = open_at(9, 0)
-  enter(tab, :hourly_phrase, "שלום ¼ [hour]")
-  expect complaints(tab) == ["The face reads left to right, so it can't show “ש”."]
+  enter(tab, :hourly_phrase(15), "שלום ¼ [hour]")
+  expect refusals(tab) == ["The face reads left to right, so it can't show “ש”."]
   tab.type("What you say", "¼ שלום [hour]")
   tab.click("Save")
-  expect complaints(tab) == ["The face can't show “¼”. Write it in letters or plain digits."]
+  expect refusals(tab) == ["The face can't show “¼”. Write it in letters or plain digits."]
 }
 
 test "a name in Arabic isn't hidden" {
   tab = open_at(9, 0)
-  enter(tab, :hidden_name, "سارة")
-  expect complaints(tab) == ["The face reads left to right, so it can't show “س”."]
-  expect saved_recipe(tab).names == ["Nana", "Oscar", "Ivy"]
-}
-
-type Place = special_time | hourly_phrase | hour_name | hidden_name | corrected_name
-
-fn enter(tab: BrowserTab, place: Place, text: Str) {
-  match place {
-    :special_time => add_span(tab, "09:00", "09:30", text)
-    :hourly_phrase => {
-      tab.click("Add an hourly phrase")
-      tab.type("From this many minutes past", "15")
-      tab.type("What you say", text)
-    }
-    :hour_name => tab.type("Word for 9", text)
-    :hidden_name | :corrected_name => {
-      tab.click("Shape & names")
-      if place == :corrected_name { tab.click("Oscar") }
-      tab.type("Names to hide", text)
-    }
-  }
-
-  if place != :special_time { tab.press("enter") }
+  enter(tab, :name, "سارة")
+  expect refusals(tab) == ["The face reads left to right, so it can't show “س”."]
+  expect saved(tab).recipe.names == ["Nana", "Oscar", "Ivy"]
 }
 
 test "wherever words are typed, what's refused isn't saved and makes no step for Undo" {
@@ -80,12 +57,19 @@ test "wherever words are typed, what's refused isn't saved and makes no step for
     ("Al ²", "The face can't show “²”. Write it in letters or plain digits."),
     ("Al שרה", "The face reads left to right, so it can't show “ש”."),
   )
+  field = each(
+    Field.special_time("09:00", "09:30"),
+    :hourly_phrase(15),
+    :hour(9),
+    :name,
+    :correction("Oscar"),
+  )
   tab = open_at(9, 0)
-  enter(tab, each(Place.all), text)
-  expect complaints(tab) == [message]
+  enter(tab, field, text)
+  expect refusals(tab) == [message]
   expect tab.is_disabled("Undo")
-  saved = tab.stored(:local, "design")
-  expect saved is none or saved == json.encode(first_design())
+  stored = tab.stored(:local, "design")
+  expect stored is none or stored == json.encode(first_design())
 }
 
 test "punctuation, emoji and other alphabets are accepted" {
@@ -110,10 +94,6 @@ fn older_design() -> Design {
   Design { recipe: Recipe { wording, shape: :square, names: ["שרה"], seed: 1 }, finish: :ink }
 }
 
-fn saved_recipe(tab: BrowserTab) -> Recipe {
-  json.decode<Design>(tab.stored(:local, "design") else "").recipe
-}
-
 test "an older design opens with the same face, whether it was saved or is in a link" {
   set_time_limit(120s)
   tab = if each(true, false) {
@@ -133,25 +113,24 @@ test "an older design opens with the same face, whether it was saved or is in a 
 test "an older line or name stays while others change, and is refused only if it's saved again" {
   set_time_limit(120s)
   tab = open_saved(older_design())
-  enter(tab, :hidden_name, "Ivy")
-  expect complaints(tab).is_empty()
+  enter(tab, :name, "Ivy")
+  expect refusals(tab).is_empty()
   tab.click("Phrases")
-  enter(tab, :hourly_phrase, "gone [hour]")
-  enter(tab, :hour_name, "IX")
-  expect complaints(tab).is_empty()
-  recipe = saved_recipe(tab)
+  enter(tab, :hourly_phrase(15), "gone [hour]")
+  enter(tab, :hour(9), "IX")
+  expect refusals(tab).is_empty()
+  recipe = saved(tab).recipe
   expect recipe.names == ["שרה", "Ivy"]
   expect recipe.wording.spans == older_design().recipe.wording.spans
   expect recipe.wording.hourly.size == 2 and recipe.wording.hour_names[9] == "IX"
   tab.click("Change ½ past four")
   tab.click("Save")
-  expect complaints(tab) == ["The face can't show “½”. Write it in letters or plain digits."]
-  expect saved_recipe(tab) == recipe
+  expect refusals(tab) == ["The face can't show “½”. Write it in letters or plain digits."]
+  expect saved(tab).recipe == recipe
 }
 
 test "an older line or name can be removed" {
   tab = open_saved(older_design())
-  for button in ["Remove ½ past four", "Shape & names", "Remove: שרה"] { tab.click(button) }
-
-  expect saved_recipe(tab).wording.spans.is_empty() and saved_recipe(tab).names.is_empty()
+  click_all(tab, ["Remove ½ past four", "Shape & names", "Remove: שרה"])
+  expect saved(tab).recipe.wording.spans.is_empty() and saved(tab).recipe.names.is_empty()
 }

@@ -2,9 +2,11 @@
 import json
 import random
 import test_tabs { BrowserTab, becomes_true, css, wait }
-import ./helpers { let_it_grow, link_from, open_at, open_saved, rows, small_design, with_face_kept }
+import ./helpers {
+  click_all, click_if_enabled, enter, let_it_grow, link_from, open_at, open_saved, rows, rows_of,
+  saved, small_design, with_face_kept,
+}
 import ./rules/design { Design, Finish }
-import ./rules/grow
 import ./rules/wording { Hourly }
 
 with test_tabs
@@ -19,18 +21,7 @@ fn risky(seed: u32, finish: Finish = :ink) -> Design {
   small
 }
 
-fn rows_of(wanted: Design) -> List<Text> {
-  grown = grow.grow(wanted.recipe) else panic("it fits")
-  grown.face.grid.rows.map(row => row.filter_map(cell => cell).join(""))
-}
-
-fn saved(tab: BrowserTab) -> Design { json.decode<Design>(tab.stored(:local, "design") else "") }
-
 fn is_warning(tab: BrowserTab) -> Bool { tab.count(css("#rude")) == 1 }
-
-fn click_all(tab: BrowserTab, buttons: [Str]) {
-  for button in buttons { tab.click(button) }
-}
 
 fn expect_face(tab: BrowserTab, wanted: Design, is_rude: Bool = false) {
   let_it_grow(tab)
@@ -83,8 +74,7 @@ test "a rude face can be kept, and is passed over once it's let go" {
 test "an hour's name and an example pass over a rude face too" {
   set_time_limit(120s)
   tab = open_saved(risky(1))
-  tab.type("Word for 12", "noon")
-  tab.press("enter")
+  enter(tab, :hour(12), "noon")
   expect_face(tab, risky(3))
 
   // The first design's words and names are rude from this seed, and from the next.
@@ -182,7 +172,7 @@ test "two hurried tabs never show a rude face, lose a color, or end on different
   for _ in 0..24 {
     tab = tabs[rng.below(2)]
     button = ["Regrow", "Regrow", "Undo", "Redo", "Berry", "Ocean"][rng.below(6)]
-    if not tab.is_disabled(button) { tab.click(button) }
+    click_if_enabled(tab, button)
     finish = saved(tab).finish
     if rng.below(2) == 0 { continue }
     always(() => not is_warning(tabs[0]) and not is_warning(tabs[1]), () => wait(200ms))

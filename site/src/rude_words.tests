@@ -1,33 +1,17 @@
 import json
 import test_tabs { BrowserTab, css }
 import ./helpers {
-  add_span, let_it_grow, lit, move, open_at, open_saved, rows, small_design, with_face_kept,
+  add_span, click_all, enter, let_it_grow, lit, move, open_at, open_saved, reword, rows,
+  small_design, with_face_kept,
 }
-import ./rules/design { Design, first_design }
-import ./rules/wording { Hourly, Span }
+import ./rules/design { first_design }
+import ./rules/wording { Span }
 
 with test_tabs
 
 const warning = "This face spells FART by accident."
 
 fn warnings(tab: BrowserTab) -> List<Text> { tab.texts(css("#rude")) }
-
-fn click_all(tab: BrowserTab, buttons: [Str]) {
-  for button in buttons { tab.click(button) }
-}
-
-fn reword(tab: BrowserTab, before: Str, after: Str) {
-  tab.click("Change {before}")
-  tab.type("What you say", after)
-  tab.click("Save")
-  let_it_grow(tab)
-}
-
-fn saying(phrase: Str) -> Design {
-  var small = small_design()
-  small.recipe.wording.hourly = [Hourly { from: 0, saying: phrase }]
-  small
-}
 
 test "a face that can only be rude says so in each tab of the workshop, and nowhere else" {
   set_time_limit(120s)
@@ -50,7 +34,7 @@ test "a face that can only be rude says so in each tab of the workshop, and nowh
 
 test "the warning is in neither download, nor on the printout" {
   set_time_limit(120s)
-  tab = open_saved(saying("fish away, rest time"))
+  tab = open_saved(small_design(saying: "fish away, rest time"))
   click_all(tab, ["Stencil", "Download the stencil", "Download the lighting plan"])
   expect tab.downloads().map(file => file.text().contains("accident")) == [false, false]
   expect tab.is_visible(warning)
@@ -60,7 +44,7 @@ test "the warning is in neither download, nor on the printout" {
 
 test "a kept face is rude once the word that excused it is no longer said" {
   set_time_limit(120s)
-  var peacock = saying("tea")
+  var peacock = small_design()
   peacock.recipe.wording.spans = [Span { from: 60, until: 70, saying: "peacock" }]
   tab = open_saved(with_face_kept(peacock))
   before = rows(tab)
@@ -143,9 +127,7 @@ test "a peacock is no reason to pass a face over" {
 test "nor is a Dickon, but a FART on the same face is" {
   set_time_limit(120s)
   tab = open_at(9, 0)
-  tab.click("Shape & names")
-  tab.type("Names to hide", "Dickon")
-  tab.press("enter")
+  enter(tab, :name, "Dickon")
   hiding = clean_rows(tab)
   expect (hiding[0], hiding[10]) == ("ITSSTIMEFARI", "SEVENDICKONA")
 }

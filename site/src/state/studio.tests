@@ -1,6 +1,6 @@
 import random
 import test_tabs { BrowserTab, css }
-import ../helpers { open_saved, small_design }
+import ../helpers { click_if_enabled, open_saved, small_design }
 import ../rules/design { Finish }
 
 with test_tabs
@@ -12,10 +12,6 @@ fn open_colors() -> BrowserTab {
 }
 
 fn color(tab: BrowserTab) -> Text { tab.texts(css(".tiles [aria-pressed='true']"))[1] }
-
-fn click_if_enabled(tab: BrowserTab, button: Str) {
-  if not tab.is_disabled(button) { tab.click(button) }
-}
 
 // Opening two tabs is slow, so this draws a few long sessions in place of many short ones.
 test "Undo and Redo pass through every design that a tab has shown, whoever made it" {

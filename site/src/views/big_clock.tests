@@ -1,6 +1,6 @@
 import json
 import test_tabs { BrowserTab, becomes_true, css, open_blank_tab, wait }
-import ../helpers { lit, open_at, small_design }
+import ../helpers { click_all, lit, open_at, small_design }
 import ../rules/design { first_design }
 
 with test_tabs
@@ -120,16 +120,13 @@ test "the workshop comes back just as it was left, on every panel" {
   set_time_limit(120s)
   tab = open_at(9, 0)
   tab.type("Time of day", "495")
-  for button in [
+  click_all(tab, [
     "Shape & names",
     "Ocean",
     "Stencil",
     "Outlines",
     "Mirror it, to cut from the back",
-  ] {
-    tab.click(button)
-  }
-
+  ])
   tab.type("Width", "670")
   for panel in ["Phrases", "Shape & names", "How it fits", "Stencil"] {
     tab.click(panel)

@@ -1,5 +1,8 @@
 import test_tabs { BrowserTab, css }
-import ../helpers { drawn, let_it_grow, lit, open_at, open_saved, rows, small_design }
+import ../helpers {
+  click_all, drawn, enter, let_it_grow, lit, open_at, open_saved, paste_names, refusals, rows,
+  small_design,
+}
 import ../rules/wording { Name }
 
 with test_tabs
@@ -46,7 +49,7 @@ test "another shape, or Regrow, moves the letters but not the phrase, and Undo p
 
 test "of several quick choices, the last is the one that grows" {
   tab = open_panel()
-  for shape in ["Round", "Tall", "Wide"] { tab.click(shape) }
+  click_all(tab, ["Round", "Tall", "Wide"])
   let_it_grow(tab)
   expect tab.count(css(".wall [data-row]")) == 9
   expect tab.count(css(".wall [data-row='0'] .cell")) == 16
@@ -64,8 +67,7 @@ test "a color leaves the letters where they are, and is kept" {
 
 test "a new name is hidden with the others" {
   tab = open_panel()
-  tab.type("Names to hide", "Zoë Jo")
-  tab.press("enter")
+  enter(tab, :name, "Zoë Jo")
   expect circled(tab) == ["NANA", "OSCAR", "IVY", "ZOËJO"]
 }
 
@@ -77,8 +79,7 @@ test "a name that can't be hidden is turned down with the reason" {
     ("Wolfeschlegelstein", "“Wolfeschlegelstein” is over 16 characters long."),
   )
   tab = open_panel()
-  tab.type("Names to hide", typed)
-  tab.press("enter")
+  enter(tab, :name, typed)
   expect tab.is_visible(reason)
   expect circled(tab) == ["NANA", "OSCAR", "IVY"]
 }
@@ -108,17 +109,9 @@ test "changes still add up when the browser can't save them" {
   expect tab.texts(css(".tiles [aria-pressed='true']")) == ["Heart", "Ocean"]
 }
 
-// A click on a name puts it back in the field.
-fn correct(tab: BrowserTab, name: Str, typed: Str) {
-  tab.click(name)
-  tab.type("Names to hide", "")
-  tab.paste("Names to hide", typed)
-  tab.press("enter")
-}
-
 test "a name stays hidden when its correction is turned down" {
   tab = open_panel()
-  correct(tab, "Oscar", "Oscar the Magnificent")
+  paste_names(tab, :correction("Oscar"), "Oscar the Magnificent")
   expect tab.is_visible("“Oscar the Magnificent” is over 16 characters long.")
   expect circled(tab) == ["NANA", "OSCAR", "IVY"]
   expect tab.is_disabled("Undo")
@@ -141,8 +134,8 @@ test "whichever name is corrected, and whatever is wrong with it, the design sta
   before = tab.stored(:local, "design")
   for name in names[..3] {
     for typed in ["!!!", "[Bo]", "AL!", "Wolfeschlegelstein"] {
-      correct(tab, name, typed)
-      expect tab.count(css("[role=alert].danger")) == 1
+      paste_names(tab, :correction(name), typed)
+      expect refusals(tab).size == 1
       expect tab.stored(:local, "design") == before
       expect tab.is_disabled("Undo")
     }
@@ -153,7 +146,7 @@ test "a correction takes its name's place, and never pushes another name out" {
   set_time_limit(120s)
   others = List.filled_by(11, at => Name("N{at}"))
   tab = open_hiding([Name("Nana")] + others)
-  correct(tab, "Nana", "Al, Bo")
+  paste_names(tab, :correction("Nana"), "Al, Bo")
   expect tab.is_visible("A clock can hide 12 names.")
   expect circled(tab) == [Name("AL")] + others
 }

@@ -1,5 +1,5 @@
 import test_tabs { css }
-import ../helpers { add_span, let_it_grow, lit, open_at }
+import ../helpers { add_span, enter, let_it_grow, lit, open_at }
 
 with test_tabs
 
@@ -91,12 +91,10 @@ test "a change goes to the right line after another tab has removed the one abov
 
 test "an hour can be renamed, but not to nothing" {
   tab = open_at(11, 55)
-  tab.type("Word for 12", "high noon")
-  tab.press("enter")
+  enter(tab, :hour(12), "high noon")
   let_it_grow(tab)
   expect lit(tab) == "ITS NEARLY HIGH NOON"
-  tab.type("Word for 12", "")
-  tab.press("enter")
+  enter(tab, :hour(12), "")
   expect tab.is_visible("A name needs at least one letter.")
   expect tab.value("Word for 12") == "high noon"
 }
@@ -150,10 +148,7 @@ test "any mark that's typed for an apostrophe is dropped, wherever words are wri
       expect tab.texts(css(".sample")) == ["ITS NINE OCLOCK"]
       tab.click("Save")
     }
-    else => {
-      tab.type("Word for 9", nine)
-      tab.press("enter")
-    }
+    else => enter(tab, :hour(9), nine)
   }
 
   let_it_grow(tab)

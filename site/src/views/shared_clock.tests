@@ -18,6 +18,7 @@ test "a link shows a friend the same clock, which they can go on to edit" {
 }
 
 test "a link replaces a person's own clock only once they've agreed" {
+  set_time_limit(120s)
   tab = open_at(9, 0)
   link = link_from(tab)
   tab.click("Remove shoes on now")

@@ -2,7 +2,8 @@ import json
 import random
 import test_tabs { BrowserTab, becomes_true, css }
 import ../helpers {
-  add_span, attributes, drawn, let_it_grow, link_from, open_at, open_saved, small_design,
+  add_span, attributes, click_all, click_if_enabled, download, drawn, let_it_grow, link_from,
+  open_at, open_saved, small_design,
 }
 import ../rules/lettering
 
@@ -49,10 +50,7 @@ test "letters that can't be cut are named, and the plan has their phrase" {
 test "the picture that's printed has the same cuts as the file, in a shape that isn't square" {
   set_time_limit(120s)
   tab = open_at(9, 0)
-  for button in ["Shape & names", "Wide", "Stencil", "Mirror it, to cut from the back"] {
-    tab.click(button)
-  }
-
+  click_all(tab, ["Shape & names", "Wide", "Stencil", "Mirror it, to cut from the back"])
   let_it_grow(tab)
   tab.type("Width", "870")
   expect tab.texts(css("#measures")) == ["870 by 520.0 mm, with a letter every 50.0 mm"]
@@ -90,8 +88,7 @@ test "the stencil keeps its size and mirroring after a look at the full-screen c
   tab.click("Stencil")
   tab.type("Width", "670")
   tab.click("Mirror it, to cut from the back")
-  for button in ["Full screen", "Back to the workshop", "Stencil"] { tab.click(button) }
-
+  click_all(tab, ["Full screen", "Back to the workshop", "Stencil"])
   expect tab.value("Width") == "670"
   expect tab.is_checked("Mirror it, to cut from the back")
 }
@@ -125,12 +122,7 @@ fn expect_settings(tab: BrowserTab, width: Int, style: Str, is_mirrored: Bool) {
   fill = if style == "Solid" { "#fff" } else { "none" }
   expect (tab.attribute(css(".sheet > g"), "transform") else "").ends_with(scale)
   expect tab.attribute(css(".sheet > g"), "fill") == fill
-
-  // A download waits its turn if there have just been ten others.
-  earlier = tab.downloads().size
-  tab.click("Download the stencil")
-  expect becomes_true(5s, () => tab.downloads().size > earlier)
-  file = tab.downloads()[earlier].text()
+  file = download(tab, "Download the stencil")
   expect file.contains("width=\"{width}mm\"") and file.contains("{scale}\" fill=\"{fill}\"")
 }
 
@@ -141,8 +133,7 @@ test "the settings outlast a reload, another example, and Undo" {
   tab.reload()
   expect_settings(tab, 670, "Outlines", true)
   expect tab.texts(css("#measures")) == ["670 by 670.0 mm, with a letter every 50.0 mm"]
-  for button in ["Phrases", "Start from an example", "The station clock"] { tab.click(button) }
-
+  click_all(tab, ["Phrases", "Start from an example", "The station clock"])
   expect_settings(tab, 670, "Outlines", true)
   tab.click("Undo")
   expect_settings(tab, 670, "Outlines", true)
@@ -172,7 +163,7 @@ test "each tab's stencil has the settings that were last chosen in any tab, what
       }
       3 | 4 => tab.reload()
       5 => tab.click("Regrow")
-      else => if not tab.is_disabled("Undo") { tab.click("Undo") }
+      else => click_if_enabled(tab, "Undo")
     }
 
     for seen in tabs { expect_settings(seen, width, style, is_mirrored) }
@@ -229,7 +220,6 @@ test "settings that the browser can't save last while the page is open, over any
 
   tab.set_storage_full(true)
   set_wide_outlines_mirrored(tab)
-  for button in ["Regrow", "Full screen", "Back to the workshop"] { tab.click(button) }
-
+  click_all(tab, ["Regrow", "Full screen", "Back to the workshop"])
   expect_settings(tab, 670, "Outlines", true)
 }
