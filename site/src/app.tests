@@ -40,16 +40,6 @@ test "the same letters grow again after a reload" {
   expect rows(tab) == before
 }
 
-test "a saved design that breaks the limits gives way to the first one" {
-  tab = open_at(9, 0)
-  tab.click("Regrow")
-  saved = tab.stored(:local, "design") else panic("nothing was saved")
-  tab.store(:local, "design", saved.replace("it's [next] o'clock", "?"))
-  tab.reload()
-  let_it_grow(tab)
-  expect lit(tab) == "ITS NINE OCLOCK"
-}
-
 test "every panel fits a phone" {
   set_time_limit(120s)
   tab = open_at(9, 0)

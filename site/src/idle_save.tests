@@ -1,9 +1,7 @@
 // Saving what hasn't been changed changes nothing.
 import json
 import test_tabs { BrowserTab, css }
-import ./helpers {
-  add_span, click_all, let_it_grow, open_at, open_saved, refusals, rows, small_design,
-}
+import ./helpers { add_span, click_all, let_it_grow, open_at, open_saved, refusals, rows, small_design }
 import ./rules/design { Design, first_design }
 import ./rules/wording { Hourly, Span }
 

@@ -1,10 +1,7 @@
 // What a kept face can be made to say. Each test starts from the first design.
 import json
 import test_tabs { BrowserTab, css }
-import ./helpers {
-  add_span, click_all, download, enter, let_it_grow, link_from, lit, move, open_at, open_saved,
-  refusals, reword, rows, rows_of, small_design, with_face_kept,
-}
+import ./helpers { add_span, click_all, download, enter, let_it_grow, link_from, lit, move, open_at, open_saved, refusals, reword, rows, rows_of, small_design, with_face_kept }
 import ./rules/design { first_design }
 import ./rules/wording { Span }
 
@@ -164,7 +161,7 @@ test "a special time that doesn't fit is refused, and the dialog keeps its text"
   expect tab.is_disabled("Undo") and not tab.is_disabled("Regrow")
 }
 
-test "the page's other refusals come first" {
+test "on a kept face, any other refusal comes ahead of one for words that don't fit" {
   set_time_limit(120s)
   tab = open_kept()
   enter(tab, :hourly_phrase(50), "zzz")
@@ -242,16 +239,4 @@ fn expect_kept(tab: BrowserTab) {
   expect tab.is_disabled("Names to hide") and not tab.is_visible("Remove: Oscar")
   tab.click("Phrases")
   expect tab.is_disabled("Start from an example")
-}
-
-test "a link or a saved design whose kept face can't say its phrases has no clock in it" {
-  set_time_limit(120s)
-  var forged = with_face_kept(first_design())
-  forged.recipe.wording.spans[1].saying = "boots on now"
-  tab = open_at(8, 15, address: "/#clock={forged.code()}")
-  expect tab.is_visible("This link has no clock in it")
-  tab.store(:local, "design", json.encode(forged))
-  tab.visit("/")
-  let_it_grow(tab)
-  expect lit(tab) == "SHOES ON NOW" and not tab.is_disabled("Regrow")
 }

@@ -1,9 +1,7 @@
 // A refusal reaches the person, however they leave the field.
 import json
 import test_tabs { BrowserTab, css, open_blank_tab, wait }
-import ./helpers {
-  Field, click_all, enter, open_saved, refusals, small_design, type_in, with_face_kept,
-}
+import ./helpers { Field, click_all, enter, open_saved, refusals, small_design, type_in, with_face_kept }
 import ./rules/design { first_design }
 import ./rules/wording { Hourly }
 
@@ -28,7 +26,7 @@ fn hide_by_leaving(name: Str, button: Str) -> BrowserTab {
   tab
 }
 
-test "so is a name that's too long" {
+test "a name that's too long is refused out loud, though the click leaves the panel" {
   set_time_limit(120s)
   tab = hide_by_leaving("Great Grandma Josephine", each("Stencil", "Full screen"))
   expect tab.is_visible("“Great Grandma Josephine” is over 16 characters long.")
@@ -36,7 +34,7 @@ test "so is a name that's too long" {
   expect tab.is_disabled("Undo")
 }
 
-test "a good name is hidden by that click, with no message" {
+test "a good name is hidden, with no message, by a click that leaves the panel" {
   set_time_limit(120s)
   tab = hide_by_leaving("Bob", "Stencil")
   expect tab.is_visible("Keep this face")
@@ -104,7 +102,7 @@ test "however a field is left, the page shows the message that Enter gives" {
   }
 }
 
-test "what's good is saved, however its field is left" {
+test "a good hour or name is saved, however its field is left" {
   set_time_limit(120s)
   field = each(Field.hour(12), :name)
   tab = open_blank_tab()

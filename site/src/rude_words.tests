@@ -1,9 +1,6 @@
 import json
 import test_tabs { BrowserTab, css }
-import ./helpers {
-  add_span, click_all, enter, let_it_grow, lit, move, open_at, open_saved, reword, rows,
-  small_design, with_face_kept,
-}
+import ./helpers { add_span, click_all, enter, let_it_grow, lit, move, open_at, open_saved, reword, rows, small_design, with_face_kept }
 import ./rules/design { first_design }
 import ./rules/wording { Span }
 
@@ -32,7 +29,7 @@ test "a face that can only be rude says so in each tab of the workshop, and nowh
   expect rows(tab) == ["DISH", "AWAY", "REST", "TIME"] and warnings(tab) == []
 }
 
-test "the warning is in neither download, nor on the printout" {
+test "the warning of a rude word is in neither download, nor on the printout" {
   set_time_limit(120s)
   tab = open_saved(small_design(saying: "fish away, rest time"))
   click_all(tab, ["Stencil", "Download the stencil", "Download the lighting plan"])
@@ -99,7 +96,7 @@ test "moving a line, and passing over its face, are one step for Undo" {
   expect clean_rows(tab).join(" ") == moved_rows
 }
 
-test "a face that's let go passes over the same rude one" {
+test "a face that's let go passes over a rude one, as it would if it had never been kept" {
   set_time_limit(120s)
   tab = open_at(9, 0)
   click_all(tab, ["Stencil", "Keep this face", "Phrases"])
@@ -124,7 +121,7 @@ test "a peacock is no reason to pass a face over" {
   expect clean_rows(tab)[0] == "ITSPEACOCKTN"
 }
 
-test "nor is a Dickon, but a FART on the same face is" {
+test "a hidden Dickon is no reason to pass a face over, but a FART on the same face is" {
   set_time_limit(120s)
   tab = open_at(9, 0)
   enter(tab, :name, "Dickon")

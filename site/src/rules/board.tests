@@ -7,7 +7,7 @@ test "another word's letter will do as the dark one between two words" {
   expect board.start_after(2) == 3
 }
 
-test "the notch of a heart won't" {
+test "the notch of a heart won't do as the dark letter between two words" {
   // Its top row is ..##...##..
   expect Board(Shape.heart.plate(11)).start_after(4) == 8
 }

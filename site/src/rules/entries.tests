@@ -59,7 +59,7 @@ test "every letter or digit that's written right to left is refused" {
   for sign in right_to_left() { expect complaints("at {sign} ish") == both(backward(sign)) }
 }
 
-test "every other character is accepted, and saved as it was typed" {
+test "any character but a number, a bracket or a right-to-left one is saved as it was typed" {
   set_time_limit(120s)
   refused = Set.of(numbers() + right_to_left() + ["[", "]"])
   for sign in all_in(each("L", "M", "P", "S", "Z", "Cc", "Cf")) {
@@ -75,7 +75,7 @@ test "the first sign is named, ahead of anything else that's wrong with the text
   expect complaints(text) == both(message)
 }
 
-test "that also holds of several names that are pasted at once, and the good ones are hidden" {
+test "of several names that are pasted at once, the first sign is named and good ones are hidden" {
   (names, mistake) = read_names(["Ivy", "!!!", "Al²", "Bo", "Cy³", "IVY"], ["Ivy"])
   expect names == ["Ivy", "Bo"]
   expect mistake?.message == lost_number("²")

@@ -23,7 +23,7 @@ fn found_in(rows: Str, said: Str = "tea", name: Str = "Al") -> Text? {
   rude_word(Face.of(layout, [[word]], [hidden]) else panic("it's a face"))?.join("")
 }
 
-test "each word is found across and down, up to the last row and column" {
+test "each rude word is found across and down, up to the last row and column" {
   word = each(listed)
   expect found_in("XXXXX X{word}") == word
   expect found_in("XX " + word.chars.map(letter => "X{letter}").join(" ")) == word
@@ -40,7 +40,7 @@ test "an accent makes another letter, but a mark that isn't drawn doesn't" {
   expect found_in("FART", said: "fa\u{fe0f}rther") is none
 }
 
-test "the first in the list is named, wherever it is" {
+test "of several rude words, the first in the list is named, wherever it is" {
   expect found_in("WANKFART XXXXARSE") == "ARSE"
 }
 
@@ -52,7 +52,7 @@ test "a word that's part of what's said, or of a name, doesn't count anywhere on
 }
 
 // These few letters make ARSE, FART, TITS and TWAT.
-test "it finds what a search of each row's and column's text does" (seed: u32) {
+test "a face has the rude word that a search of each row's and column's text finds" (seed: u32) {
   var rng = random.new(seed)
   rows = List.filled_by(16, _ => List.filled_by(16, _ => "{Char("AEFIRSTTW."[rng.below(10)])}"))
   columns = List.filled_by(16, column => rows.map(row => row[column]))

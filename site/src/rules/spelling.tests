@@ -35,6 +35,6 @@ test "whatever is put in a cell is one letter by itself, for any character among
   }
 }
 
-test "that's so of any text" (text: Text) {
+test "whatever any text puts in a cell is one letter by itself" (text: Text) {
   expect letters_of(text).all(letter => is_one_letter(letter))
 }

@@ -70,7 +70,7 @@ test "every example, wired from its plan, says the right thing all day in every 
   expect day_wired_from(lighting_plan(face), face.grid) == day_of(wording)
 }
 
-test "the faces in that test have a word past a heart's notch, and a house's top row empty" {
+test "the faces that are wired from their plans have a word past a notch, and an empty top row" {
   set_time_limit(120s)
   heart = face_of(Example.teatime.wording(), :heart)
   expect heart.lit.flat_map(runs => runs).any(run => {

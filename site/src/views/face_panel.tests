@@ -1,8 +1,5 @@
 import test_tabs { BrowserTab, css }
-import ../helpers {
-  click_all, drawn, enter, let_it_grow, lit, open_at, open_saved, paste_names, refusals, rows,
-  small_design,
-}
+import ../helpers { click_all, drawn, enter, let_it_grow, lit, open_at, open_saved, paste_names, refusals, rows, small_design }
 import ../rules/wording { Name }
 
 with test_tabs

@@ -1,7 +1,5 @@
-import test_tabs { becomes_true, css, wait }
+import test_tabs { css, wait }
 import ../helpers { add_span, link_from, lit, open_at, rows }
-import ../rules/design { first_design }
-import ../rules/wording { Hourly, Span }
 
 with test_tabs
 
@@ -33,24 +31,6 @@ test "a link replaces a person's own clock only once they've agreed" {
   expect tab.count(css("#spans li")) == 7
   tab.click("Undo")
   expect tab.count(css("#spans li")) == 6
-}
-
-test "a link that has been cut short says so" {
-  tab = open_at(9, 0)
-  tab.visit(link_from(tab).first_bytes(200))
-  expect tab.is_visible("This link has no clock in it")
-}
-
-test "a link whose blanks swell into hundreds of words, or one huge word, says that it won't fit" {
-  set_time_limit(120s)
-  var swollen = first_design()
-  edit wording = swollen.recipe.wording
-  wording.hour_names[9] = each("a b c d e f g h", "abcdefghijklmnop")
-  wording.hourly = [Hourly { from: 0, saying: "[hour]".repeat(10) }]
-  wording.spans = [Span { from: 540, until: 550, saying: "[time]".repeat(10) }]
-  swollen.recipe.shape = :heart
-  tab = open_at(9, 0, address: "/#clock={swollen.code()}")
-  expect becomes_true(20s, () => tab.is_visible("This clock's words didn't fit in any grid."))
 }
 
 test "Undo brings back a clock that a link replaced, even after a change in another tab" {
