@@ -1,6 +1,6 @@
 // Links that are cut short or edited by hand. The browser's storage can hold the same things.
 import json
-import test_tabs { becomes_true, open_tab }
+import test_tabs { becomes_true, css, open_tab }
 import ./helpers {
   let_it_grow, link_from, lit, open_at, open_saved, rows, rows_of, small_design, with_face_kept,
 }
@@ -85,4 +85,17 @@ test "a link whose blanks swell into hundreds of words, or one huge word, says t
   swollen.recipe.shape = :heart
   tab = open_at(9, 0, address: "/#clock={swollen.code()}")
   expect becomes_true(20s, () => tab.is_visible("This clock's words didn't fit in any grid."))
+}
+
+test "a link's special times may have a stray bracket, or the same times as each other" {
+  set_time_limit(120s)
+  var edited = first_design()
+  edited.recipe.wording.spans = [
+    Span { from: 540, until: 570, saying: "tea [soon]" },
+    Span { from: 540, until: 570, saying: "cake" },
+  ]
+  tab = open_at(9, 0, address: "/#clock={edited.code()}")
+  expect becomes_true(20s, () => lit(tab, ".big-clock") == "TEA SOON")
+  tab.click("Edit a copy")
+  expect tab.texts(css("li:has(.badge) .saying")) == ["cake"] and tab.is_visible("Never shows")
 }

@@ -1,7 +1,9 @@
 // Saving what hasn't been changed changes nothing.
 import json
 import test_tabs { BrowserTab, css }
-import ./helpers { add_span, click_all, let_it_grow, open_at, open_saved, refusals, rows, small_design }
+import ./helpers {
+  add_span, click_all, let_it_grow, open_at, open_saved, refusals, reword, rows, small_design,
+}
 import ./rules/design { Design, first_design }
 import ./rules/wording { Hourly, Span }
 
@@ -125,4 +127,14 @@ test "Save still mends an older line's apostrophe" {
   tab = open_saved(older)
   save_unchanged(tab, "geht‘s")
   expect tab.texts(css(".saying")) == ["geht's"] and not tab.is_disabled("Undo")
+}
+
+test "spaces at the ends of a line are no change, but a capital is one" {
+  set_time_limit(120s)
+  tab = open_at(9, 0)
+  reword(tab, "it's teatime", " it's teatime ")
+  expect tab.texts(css(".caption time")) == ["17:00"] and tab.is_disabled("Undo")
+  reword(tab, "it's teatime", "It's teatime")
+  tab.click("Undo")
+  expect tab.is_disabled("Undo") and tab.is_visible("Change it's teatime")
 }

@@ -1,7 +1,10 @@
 // What a kept face can be made to say. Each test starts from the first design.
 import json
 import test_tabs { BrowserTab, css }
-import ./helpers { add_span, click_all, download, enter, let_it_grow, link_from, lit, move, open_at, open_saved, refusals, reword, rows, rows_of, small_design, with_face_kept }
+import ./helpers {
+  add_span, click_all, download, enter, let_it_grow, link_from, lit, move, open_at, open_saved,
+  refusals, reword, rows, rows_of, small_design, with_face_kept,
+}
 import ./rules/design { first_design }
 import ./rules/wording { Span }
 

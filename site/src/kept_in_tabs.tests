@@ -2,7 +2,10 @@
 import json
 import random
 import test_tabs { BrowserTab, css }
-import ./helpers { add_span, click_all, click_if_enabled, let_it_grow, open_saved, rows, saved, small_design, with_face_kept }
+import ./helpers {
+  add_span, click_all, click_if_enabled, let_it_grow, open_saved, rows, saved, small_design,
+  with_face_kept,
+}
 import ./rules/design { Design }
 import ./rules/wording { Span }
 

@@ -1,7 +1,9 @@
 // A refusal reaches the person, however they leave the field.
 import json
 import test_tabs { BrowserTab, css, open_blank_tab, wait }
-import ./helpers { Field, click_all, enter, open_saved, refusals, small_design, type_in, with_face_kept }
+import ./helpers {
+  Field, click_all, enter, open_saved, refusals, small_design, type_in, with_face_kept,
+}
 import ./rules/design { first_design }
 import ./rules/wording { Hourly }
 

@@ -1,7 +1,9 @@
 // What the face can't say is refused as it's typed.
 import json
 import test_tabs
-import ./helpers { Field, add_span, click_all, enter, let_it_grow, lit, open_at, open_saved, refusals, rows, saved }
+import ./helpers {
+  Field, add_span, click_all, enter, let_it_grow, lit, open_at, open_saved, refusals, rows, saved,
+}
 import ./rules/design { Design, first_design }
 import ./rules/examples
 import ./rules/grow { Recipe }

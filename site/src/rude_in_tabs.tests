@@ -2,7 +2,10 @@
 import json
 import random
 import test_tabs { BrowserTab, becomes_true, css, wait }
-import ./helpers { click_all, click_if_enabled, enter, let_it_grow, link_from, open_at, open_saved, rows, rows_of, saved, small_design, with_face_kept }
+import ./helpers {
+  click_all, click_if_enabled, enter, let_it_grow, link_from, open_at, open_saved, rows, rows_of,
+  saved, small_design, with_face_kept,
+}
 import ./rules/design { Design, Finish }
 import ./rules/wording { Hourly }
 

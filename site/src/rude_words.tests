@@ -1,6 +1,9 @@
 import json
 import test_tabs { BrowserTab, css }
-import ./helpers { add_span, click_all, enter, let_it_grow, lit, move, open_at, open_saved, reword, rows, small_design, with_face_kept }
+import ./helpers {
+  add_span, click_all, enter, let_it_grow, lit, move, open_at, open_saved, reword, rows,
+  small_design, with_face_kept,
+}
 import ./rules/design { first_design }
 import ./rules/wording { Span }
 

@@ -1,5 +1,5 @@
 import test_tabs { css, wait }
-import ../helpers { lit, open_at }
+import ../helpers { add_span, lit, open_at }
 
 with test_tabs
 
@@ -34,4 +34,14 @@ test "the special times are marked along the day" {
   expect tab.count(css(".sky rect")) == 8
   expect tab.attribute(css(".sky rect[x='0']"), "width") == "60"
   expect tab.attribute(css(".sky rect[x='1020']"), "width") == "40"
+}
+
+test "a special time's mark begins where it first shows, and [time] doesn't break it up" {
+  set_time_limit(120s)
+  tab = open_at(9, 0)
+  add_span(tab, "16:40", "18:00", "[time] at home")
+  expect tab.texts(css(".caption time")) == ["17:40"]
+  expect lit(tab) == "ITS GONE HALF PAST FIVE AT HOME"
+  expect tab.count(css(".sky rect")) == 9
+  expect tab.attribute(css(".sky rect[x='1060']"), "width") == "20"
 }

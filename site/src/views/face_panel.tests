@@ -1,5 +1,8 @@
 import test_tabs { BrowserTab, css }
-import ../helpers { click_all, drawn, enter, let_it_grow, lit, open_at, open_saved, paste_names, refusals, rows, small_design }
+import ../helpers {
+  click_all, drawn, enter, let_it_grow, lit, open_at, open_saved, paste_names, refusals, rows,
+  saved, small_design,
+}
 import ../rules/wording { Name }
 
 with test_tabs
@@ -146,4 +149,23 @@ test "a correction takes its name's place, and never pushes another name out" {
   paste_names(tab, :correction("Nana"), "Al, Bo")
   expect tab.is_visible("A clock can hide 12 names.")
   expect circled(tab) == [Name("AL")] + others
+}
+
+test "of names that are pasted at once, the good ones are one step, and there's one message" {
+  set_time_limit(120s)
+  tab = open_panel()
+  paste_names(tab, :name, "Bob, !!!, Wolfeschlegelstein, Cy,")
+  expect saved(tab).recipe.names == ["Nana", "Oscar", "Ivy", "Bob", "Cy"]
+  expect refusals(tab) == ["“Wolfeschlegelstein” is over 16 characters long."]
+  tab.click("Undo")
+  expect saved(tab).recipe.names == ["Nana", "Oscar", "Ivy"] and tab.is_disabled("Undo")
+}
+
+test "a name that's corrected to another hidden one merges with it, until Undo" {
+  set_time_limit(120s)
+  tab = open_panel()
+  enter(tab, :correction("Oscar"), "Ivy")
+  expect saved(tab).recipe.names == ["Nana", "Ivy"] and refusals(tab) == []
+  tab.click("Undo")
+  expect saved(tab).recipe.names == ["Nana", "Oscar", "Ivy"]
 }

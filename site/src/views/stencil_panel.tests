@@ -1,7 +1,10 @@
 import json
 import random
 import test_tabs { BrowserTab, becomes_true, css }
-import ../helpers { add_span, attributes, click_all, click_if_enabled, download, drawn, let_it_grow, link_from, open_at, open_saved, small_design }
+import ../helpers {
+  add_span, attributes, click_all, click_if_enabled, download, drawn, let_it_grow, link_from,
+  open_at, open_saved, small_design,
+}
 import ../rules/lettering
 
 with test_tabs
