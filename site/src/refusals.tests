@@ -6,7 +6,7 @@ import ./helpers {
 }
 import ./rules/design { Design, first_design }
 import ./rules/examples
-import ./rules/grow { Recipe }
+import ./rules/recipe { Recipe }
 import ./rules/wording { Hourly, Span, Wording }
 
 with test_tabs

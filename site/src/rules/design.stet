@@ -3,8 +3,8 @@ import codec
 import json { Json }
 import ./entries
 import ./examples { Example }
-import ./grow { Recipe }
 import ./keeping { Kept }
+import ./recipe { Recipe }
 import ./wording { Wording }
 
 pub table Finish | title: Str {

@@ -1,6 +1,6 @@
 // Checks what people type, and says what's wrong with it in words that they can act on.
 import unicode
-import ./grow { most_names }
+import ./recipe { most_names }
 import ./spelling
 import ./wording { Blank, Name, Saying, longest_name, longest_saying }
 

@@ -1,54 +1,20 @@
 // Grows a clock from a household's words. The same recipe always grows the same clock.
-import json { Json }
 import random { Rng }
 import ./board { Board, Code, blocked }
 import ./face { Face, Grid, Layout, Run, is_spare }
+import ./grown { Grown, fills }
+import ./numbering { is_numbering, numbers_for }
 import ./ordering { Order, picks_out }
 import ./packing { Piece, Plan, agree, is_packing, is_place_for }
-import ./shapes { Plate, Shape }
+import ./recipe { Recipe }
+import ./shapes { Plate, Shape, fewest_columns, most_columns }
 import ./spelling { Letter, Phrase, Word }
-import ./wording { Name, Wording }
 
 part proofs/grow
-
-pub const most_names = 12
-pub const most_columns = 40
-pub const fewest_columns = 3
 
 // How long the search keeps at one size. Each try costs the number of pieces times that of cells.
 const effort = 60_000_000
 const most_tries_per_piece = 300
-
-pub data Recipe { wording: Wording, shape: Shape, names: List<Name>, seed: u32 }
-  where names.size <= most_names
-
-pub Recipe is Json
-
-pub type Grown { pub readonly face: Face, pub readonly plate: Plate }
-  claim fills(@face.grid, @plate)
-
-// Returns none if the face has a letter that's off the plate, or leaves one of its cells empty.
-pub fn Grown.of(take face: Face, take plate: Plate) -> Grown? {
-  claim (result is not none) == fills(face.grid, plate)
-  claim if result is some(grown) {
-    identical(grown.face, face) and identical(grown.plate, plate)
-  }
-
-  if not fills(face.grid, plate) { return none }
-  Grown { face, plate }
-}
-
-fn fills(grid: Grid, plate: Plate) -> Bool {
-  if grid.rows.size != plate.rows { return false }
-  for row, cells in grid.rows {
-    if cells.size != plate.columns { return false }
-    for column, cell in cells {
-      if (cell is not none) != plate.has_cell(row, column) { return false }
-    }
-  }
-
-  true
-}
 
 // A plate, and the places on it of the words and then the names.
 data Fit { plate: Plate, runs: List<Run> }
@@ -134,25 +100,6 @@ fn lay_out(
 
   proof written_layout_keeps_the_rules(layout, day, names, order, numbers, runs, plate)
   (layout, plate)
-}
-
-// Numbers things from zero, in the order that they're first seen.
-pub fn numbers_for<T: Key + Copy + Owned>(things: [T], edit numbers: Map<T, Int>) -> List<Int> {
-  proved require is_numbering(numbers)
-  claim is_numbering(numbers)
-  claim every thing, number in old numbers { numbers.get(thing) == number }
-  claim result.size == things.size
-    and every at in 0..things.size { numbers.get(things[at]) == result[at] }
-
-  var found = List<Int>()
-  for at, thing in things {
-    invariant found.size == at and every done in 0..at { numbers.get(things[done]) == found[done] }
-
-    next = numbers.size
-    found.push(numbers.get_or_insert(thing, next))
-  }
-
-  found
 }
 
 // `words` has the order's own, and then the names.

@@ -2,9 +2,10 @@ import codec
 import sha256
 import ./by_hand { day_of, day_wired_from }
 import ./examples { Example }
+import ./recipe { most_names }
 import ./samples { grown_from, picture_of, recipe_for }
 import ./stencil
-import ./wording { Hourly, Minute, MinutePast, Span }
+import ./wording { Hourly, Minute, MinutePast, Name, Span, Wording }
 
 // Reads the face as a person would, a cell at a time. Only a dark letter or the end of a row ends a
 // word, so words that touch, overlap or are out of order all come out wrong.
@@ -47,29 +48,6 @@ test "a seed always grows the same face, and another seed grows another" {
   recipe = recipe_for(["about [hour]"])
   expect grown_from(recipe).face.grid == grown_from(recipe).face.grid
   expect grown_from(recipe).face.grid != grown_from(Recipe { ..recipe, seed: 2 }).face.grid
-}
-
-test "a face is refused if it has a letter off its plate, or a cell with no letter" {
-  grown = grown_from(recipe_for(["teatime"], shape: each(Shape.heart, :house)))
-  (face, plate) = (grown.face, grown.plate)
-  var wrong: List<Grid> = [
-    Grid { rows: face.grid.rows + [face.grid.rows[3]] },
-    Grid { rows: face.grid.rows.map(cells => cells + [some(Letter("X"))]) },
-  ]
-  for row, cells in face.grid.rows {
-    for column, cell in cells {
-      if face.is_lit(0, row, column) { continue }
-      var grid = face.grid
-      grid.rows[row][column] = if cell is none { "X" } else { none }
-      wrong.push(grid)
-    }
-  }
-
-  expect Grown.of(face, plate) is not none
-  for grid in wrong {
-    other = Face.of(Layout { grid, lit: face.lit, hidden: [] }, face.day, [])
-    expect Grown.of(other else panic("it still reads right"), plate) is none
-  }
 }
 
 test "a word can be as wide as the largest plate, and no wider" {

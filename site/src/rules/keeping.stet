@@ -2,9 +2,11 @@
 import json { Json }
 import ./entries { Mistake }
 import ./face { Face, Grid, Layout, Run }
-import ./grow { Grown, Recipe, fewest_columns, most_columns }
+import ./grown { Grown }
+import ./numbering
+import ./recipe { Recipe }
 import ./relighting
-import ./shapes { Shape }
+import ./shapes { Shape, fewest_columns, most_columns }
 import ./spelling { Word }
 import ./wording { Name, clock_time, minutes_in_day }
 
@@ -24,7 +26,7 @@ pub fn Kept.new(face: Face) -> Kept {
 
   var words = Map<Run, Int>()
   var phrases = List<List<Int>>()
-  for runs in Set.of(face.lit) { phrases.push(grow.numbers_for(runs, edit words)) }
+  for runs in Set.of(face.lit) { phrases.push(numbering.numbers_for(runs, edit words)) }
 
   Kept { grid: face.grid, hidden: face.hidden, words: words.keys(), phrases }
 }

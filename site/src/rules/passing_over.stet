@@ -1,6 +1,8 @@
 // Passes over the new faces that have a rude word, as a person would by pressing Regrow.
-import ./grow { Grown, Recipe }
+import ./grow
+import ./grown { Grown }
 import ./manners
+import ./recipe { Recipe }
 
 pub const most_tries = 10
 

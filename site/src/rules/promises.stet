@@ -1,7 +1,7 @@
 // The brief's rules, in terms of what someone sees: which letters are in the cells, and which cells
 // are lit. Each is proved for every Face and every minute.
 import ./face { Face }
-import ./grow { Grown }
+import ./grown { Grown }
 
 pub proof fn the_lit_words_spell_the_phrase(face: Face, minute: Int) {
   require 0 <= minute < face.day.size

@@ -2,7 +2,9 @@
 import unicode
 import ./examples
 import ./face { Grid, Run }
-import ./grow { Grown, Recipe }
+import ./grow
+import ./grown { Grown }
+import ./recipe { Recipe }
 import ./shapes { Shape }
 import ./spelling { Letter }
 import ./wording { Hourly, Wording }

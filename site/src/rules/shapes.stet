@@ -5,6 +5,10 @@ import ./drawing { Point, Step }
 // A cell's width and height, in the units of every drawing.
 pub const pitch = 100
 
+// How many cells wide a clock can be.
+pub const fewest_columns = 3
+pub const most_columns = 40
+
 // How far the plate should reach past each of its cells.
 const spare = 8
 

@@ -4,7 +4,7 @@ import json { Json }
 import markup
 import ./drawing
 import ./face { Face, Grid, Run }
-import ./grow { Grown }
+import ./grown { Grown }
 import ./lettering
 import ./shapes { Plate }
 import ./spelling { Letter }

@@ -1,7 +1,7 @@
 import ./by_hand { day_of, day_wired_from }
 import ./examples { Example }
 import ./face { Grid, Layout, Run }
-import ./grow { Recipe }
+import ./recipe { Recipe }
 import ./samples { all_in, grown_from }
 import ./shapes { Shape }
 import ./wording { Span, Wording }

@@ -1,8 +1,10 @@
 import worker
 import ../rules/design { Design }
-import ../rules/grow { Grown, Recipe }
+import ../rules/grow
+import ../rules/grown { Grown }
 import ../rules/keeping { Kept }
 import ../rules/passing_over
+import ../rules/recipe { Recipe }
 
 pub type Growth = sprouting | grown(Grown) | too_large
 

@@ -3,9 +3,9 @@ import storage
 import extra/undo { History }
 import widgets/dialog
 import ../rules/design { Design, first_design }
-import ../rules/grow { Recipe }
 import ../rules/keeping { Kept }
 import ../rules/passing_over { most_tries }
+import ../rules/recipe { Recipe }
 import ../rules/timetable
 import ./growing
 

@@ -1,7 +1,7 @@
 import ../rules/design { Finish }
 import ../rules/drawing
 import ../rules/face { Run }
-import ../rules/grow { Grown }
+import ../rules/grown { Grown }
 import ../rules/lettering
 import ../rules/shapes { pitch }
 import ../rules/spelling

@@ -2,7 +2,7 @@
 import browser
 import icons { Icon }
 import ../rules/drawing
-import ../rules/grow { Grown }
+import ../rules/grown { Grown }
 import ../rules/shapes { pitch }
 import ../rules/stencil { Options, Style }
 import ../state/cutting

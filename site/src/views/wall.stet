@@ -1,5 +1,6 @@
 // The place where a picture of the clock hangs, once there's a clock to show.
-import ../rules/grow { Grown, most_columns }
+import ../rules/grown { Grown }
+import ../rules/shapes { most_columns }
 import ../state/studio
 
 pub view Wall(picture: view(Grown)) {

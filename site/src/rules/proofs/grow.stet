@@ -2,12 +2,6 @@
 // pieces are packed, and the packing is written out as letters.
 part of grow
 
-spec fn is_numbering<T: Key + Copy + Owned>(numbers: Map<T, Int>) -> Bool {
-  every thing, number in numbers {
-    0 <= number < numbers.size and numbers.keys()[number] == thing
-  }
-}
-
 spec fn says_the_day(order: Order, numbers: [Int], day: [Phrase]) -> Bool {
   numbers.size == day.size
     and (every phrase in order.phrases {
