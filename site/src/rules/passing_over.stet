@@ -1,8 +1,8 @@
 // Passes over the new faces that have a rude word, as a person would by pressing Regrow.
-import ./grow
 import ./grown { Grown }
 import ./manners
 import ./recipe { Recipe }
+import ./search/grow
 
 pub const most_tries = 10
 

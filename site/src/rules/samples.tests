@@ -2,9 +2,9 @@
 import unicode
 import ./examples
 import ./face { Grid, Run }
-import ./grow
 import ./grown { Grown }
 import ./recipe { Recipe }
+import ./search/grow
 import ./shapes { Shape }
 import ./spelling { Letter }
 import ./wording { Hourly, Wording }

@@ -1,10 +1,10 @@
 import worker
 import ../rules/design { Design }
-import ../rules/grow
 import ../rules/grown { Grown }
 import ../rules/keeping { Kept }
 import ../rules/passing_over
 import ../rules/recipe { Recipe }
+import ../rules/search/grow
 
 pub type Growth = sprouting | grown(Grown) | too_large
 

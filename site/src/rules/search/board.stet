@@ -1,7 +1,7 @@
 // A plate's cells while words are being tried on it. They're in one list, in reading order, with a
 // blocked cell after each row so that no word can run over the edge.
-import ./face { Run }
-import ./shapes { Plate }
+import ../face { Run }
+import ../shapes { Plate }
 
 part proofs/board
 

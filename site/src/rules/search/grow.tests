@@ -1,11 +1,11 @@
 import codec
 import sha256
-import ./by_hand { day_of, day_wired_from }
-import ./examples { Example }
-import ./recipe { most_names }
-import ./samples { grown_from, picture_of, recipe_for }
-import ./stencil
-import ./wording { Hourly, Minute, MinutePast, Name, Span, Wording }
+import ../by_hand { day_of, day_wired_from }
+import ../examples { Example }
+import ../recipe { most_names }
+import ../samples { grown_from, picture_of, recipe_for }
+import ../stencil
+import ../wording { Hourly, Minute, MinutePast, Name, Span, Wording }
 
 // Reads the face as a person would, a cell at a time. Only a dark letter or the end of a row ends a
 // word, so words that touch, overlap or are out of order all come out wrong.

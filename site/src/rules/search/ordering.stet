@@ -1,7 +1,7 @@
 // Decides which words the grid needs. Phrases share a word wherever they can, and it's written
 // twice only where they disagree about what comes first, as in FIVE TO TEN and TEN TO FIVE.
 import random { Rng }
-import ./spelling { Phrase, Word }
+import ../spelling { Phrase, Word }
 
 const most_attempts = 40
 const words_to_try = 30_000

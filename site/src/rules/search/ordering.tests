@@ -1,4 +1,4 @@
-import ./examples { Example }
+import ../examples { Example }
 
 fn words_for(sayings: [Str]) -> Text {
   var rng = random.new(1)

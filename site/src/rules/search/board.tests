@@ -1,4 +1,4 @@
-import ./shapes { Shape }
+import ../shapes { Shape }
 
 test "another word's letter will do as the dark one between two words" {
   var board = Board(Shape.square.plate(5))

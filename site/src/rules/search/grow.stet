@@ -1,14 +1,20 @@
 // Grows a clock from a household's words. The same recipe always grows the same clock.
+//
+// A face that isn't kept is saved only as its recipe, and people have cut such faces. So any change
+// in this folder can rearrange a cut clock, down to the order in which random numbers are drawn.
+// So can a change to what the search is given: the day's phrases (wording.stet), their letters
+// (spelling.stet), a plate's cells (shapes.stet and drawing.stet) and numbering.stet.
+// already_cut.tests pins some old faces.
 import random { Rng }
+import ../face { Face, Grid, Layout, Run, is_spare }
+import ../grown { Grown, fills }
+import ../numbering { is_numbering, numbers_for }
+import ../recipe { Recipe }
+import ../shapes { Plate, Shape, fewest_columns, most_columns }
+import ../spelling { Letter, Phrase, Word }
 import ./board { Board, Code, blocked }
-import ./face { Face, Grid, Layout, Run, is_spare }
-import ./grown { Grown, fills }
-import ./numbering { is_numbering, numbers_for }
 import ./ordering { Order, picks_out }
 import ./packing { Piece, Plan, agree, is_packing, is_place_for }
-import ./recipe { Recipe }
-import ./shapes { Plate, Shape, fewest_columns, most_columns }
-import ./spelling { Letter, Phrase, Word }
 
 part proofs/grow
 

@@ -1,11 +1,11 @@
 // Looks for a way to fit the words and names on a board. Each takes the first place that suits it,
 // so all that has to be found is a good order for them to take their turns in.
 import random { Rng }
+import ../face { Run }
 import ./board {
   Board, Code, blocked, free, line_is_in_its_run, later_words_read_after, reserved, used_cells_stay,
   word_is_in_its_run,
 }
-import ./face { Run }
 
 part proofs/packing
 
