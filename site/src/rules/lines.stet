@@ -1,6 +1,6 @@
 // Adding, changing and removing the lines of a wording.
 import ./entries { Mistake }
-import ./timetable { Cue }
+import ./timetable { Stretch }
 import ./wording { Hourly, Minute, MinutePast, Span, Speaker, Wording, most_spans }
 
 // A line is named by what it holds and not by its position, which another tab could change.
@@ -84,12 +84,12 @@ pub fn line_of(wording: Wording, speaker: Speaker) -> Line {
 
 // A minute at which the line is said, close to `near` if it's hourly. It's none if no minute says
 // it.
-pub fn time_to_see(wording: Wording, cues: [Cue], line: Line, near: Minute) -> Minute? {
+pub fn time_to_see(wording: Wording, stretches: [Stretch], line: Line, near: Minute) -> Minute? {
   start = match line {
     :hourly(hourly) => near / 60 * 60 + hourly.from
     :span(span) => span.from
   }
 
-  own = cues.filter(cue => line_of(wording, cue.speaker) == line)
-  own.min_by(cue => (cue.from < start, cue.from))?.from
+  own = stretches.filter(stretch => line_of(wording, stretch.speaker) == line)
+  own.min_by(stretch => (stretch.from < start, stretch.from))?.from
 }

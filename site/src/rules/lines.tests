@@ -44,8 +44,9 @@ test "the last hourly phrase can't be removed" {
 test "an hourly line is seen in the first hour that no span has taken" {
   teatime = Example.teatime.wording()
   nearly = read_hourly("50", "it's nearly [next]")
-  seen =
-    [15, 16, 23].map(hour => time_to_see(teatime, timetable.cues(teatime), nearly, hour * 60 + 55))
+  seen = [15, 16, 23].map(
+    hour => time_to_see(teatime, timetable.stretches(teatime), nearly, hour * 60 + 55)
+  )
   expect seen == [some(15 * 60 + 50), some(17 * 60 + 50), some(60 + 50)]
 }
 
@@ -80,14 +81,14 @@ fn minutes_that_need(wording: Wording, speaker: Speaker) -> List<Int> {
 test "a line can be seen just if its words matter at some minute, and is seen at such a minute" {
   set_time_limit(120s)
   wording = crowded_day(u32(each(0..40)))
-  cues = timetable.cues(wording)
+  stretches = timetable.stretches(wording)
   speakers = List.filled_by(wording.hourly.size, at => Speaker.hourly(at))
     + List.filled_by(wording.spans.size, at => Speaker.span(at))
   for speaker in speakers {
     needed = minutes_that_need(wording, speaker)
-    expect cues.any(cue => cue.speaker == speaker) == not needed.is_empty()
+    expect stretches.any(stretch => stretch.speaker == speaker) == not needed.is_empty()
     for near in [0, 30, 730, 1439] {
-      seen = time_to_see(wording, cues, line_of(wording, speaker), near)
+      seen = time_to_see(wording, stretches, line_of(wording, speaker), near)
       expect if seen is some(minute) { needed.has(minute) } else { needed.is_empty() }
     }
   }

@@ -1,35 +1,25 @@
 // When each line of a wording gets to speak.
 import ./wording { Minute, Speaker, Wording, minutes_in_day }
 
-// Minutes in a row that have one speaker, up to but not including `until`.
-pub data Stretch { key from: Minute, until: Int, speaker: Speaker }
+// Minutes in a row during which a line is said, up to but not including `until`. A special time's
+// stretch overlaps those of the hourly phrases that it says through [time].
+pub data Stretch { from: Minute, until: Int, speaker: Speaker }
 
+// They're in the order that they begin, and midnight ends them all.
 pub fn stretches(wording: Wording) -> List<Stretch> {
   var found = List<Stretch>()
+
+  // Where in `found` each line's latest stretch is.
+  var latest = Map<Speaker, Int>()
   for minute in 0..minutes_in_day {
-    speaker = wording.speaker_at(minute)
-    if found.last()?.speaker == some(speaker) {
-      found[found.size - 1].until += 1
-    } else {
-      found.push(Stretch { from: minute, until: minute + 1, speaker })
+    for speaker in wording.lines_at(minute) {
+      if latest.get(speaker) is some(at) and found[at].until == minute {
+        found[at].until += 1
+      } else {
+        latest[speaker] = found.size
+        found.push(Stretch { from: minute, until: minute + 1, speaker })
+      }
     }
-  }
-
-  found
-}
-
-// A minute at which a line begins to be said, by itself or through [time].
-pub data Cue { from: Minute, speaker: Speaker }
-
-pub fn cues(wording: Wording) -> List<Cue> {
-  var found = List<Cue>(), before = List<Speaker>()
-  for minute in 0..minutes_in_day {
-    said = wording.lines_at(minute)
-    for speaker in said {
-      if not before.has(speaker) { found.push(Cue { from: minute, speaker }) }
-    }
-
-    before = said
   }
 
   found

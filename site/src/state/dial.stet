@@ -1,9 +1,13 @@
-// The time that the clock shows.
+// The time that the clock shows, and the day's timetable.
 import locale
 import time { TimeOfDay }
 import ../rules/timetable
 import ../rules/wording { Minute, minutes_in_day }
 import ./studio
+
+// This is a value of its own, so that a new shape or seed doesn't have the day walked again.
+live wording = studio.recipe.wording
+pub live stretches = timetable.stretches(@wording)
 
 pub var now = local_minute()
 
@@ -23,7 +27,7 @@ task play {
   run while @is_playing
 
   loop {
-    @chosen = timetable.next_change(studio.recipe.wording, @shown)
+    @chosen = timetable.next_change(@wording, @shown)
     await sleep(800ms)
   }
 }

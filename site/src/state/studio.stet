@@ -6,7 +6,6 @@ import ../rules/design { Design, first_design }
 import ../rules/keeping { Kept }
 import ../rules/passing_over { most_tries }
 import ../rules/recipe { Recipe }
-import ../rules/timetable
 import ./growing
 
 var history = History<Design>.new()
@@ -28,8 +27,6 @@ pub live current = @saved.value
 pub live recipe = @current.recipe
 pub live is_kept = @current.kept is not none
 pub live finish = @current.finish
-pub live stretches = timetable.stretches(@recipe.wording)
-pub live cues = timetable.cues(@recipe.wording)
 
 live nursery = growing.nursery(@recipe, @current.kept, @current.is_new)
 pub live growth = @nursery.growth

@@ -18,7 +18,7 @@ pub fn remove(line: Line) {
 
 // Turns the clock to a time when the line is said.
 pub fn try_out(line: Line) {
-  minute = lines.time_to_see(studio.recipe.wording, studio.cues, line, dial.shown) else return
+  minute = lines.time_to_see(studio.recipe.wording, dial.stretches, line, dial.shown) else return
   dial.show(minute)
 }
 

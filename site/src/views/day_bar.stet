@@ -42,10 +42,8 @@ pub view DayBar() {
 
 view SpanMarks() {
   <svg viewBox="0 0 {minutes_in_day} 40" preserveAspectRatio="none" aria-hidden="true">
-    for stretch in studio.stretches {
-      if stretch.speaker is :span(_) {
-        <rect x={stretch.from} y="13" width={stretch.until - stretch.from} height="14" rx="5"/>
-      }
+    for stretch in dial.stretches.filter(stretch => stretch.speaker is :span(_)) key stretch.from {
+      <rect x={stretch.from} y="13" width={stretch.until - stretch.from} height="14" rx="5"/>
     }
   </svg>
 }

@@ -76,7 +76,7 @@ view Examples() {
 }
 
 view LineRow(when: Str, line: Line, speaker: Speaker, can_go: Bool = true, on.edit) {
-  live is_heard = studio.cues.any(cue => cue.speaker == speaker)
+  live is_heard = dial.stretches.any(stretch => stretch.speaker == speaker)
 
   // Why the line couldn't be removed, which only stands until the design changes.
   var refusal: (Text, Design)? = none
