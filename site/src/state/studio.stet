@@ -1,11 +1,8 @@
 // The design that's being worked on, and the clock that has grown from it.
 import storage
 import extra/undo { History }
-import widgets/dialog
 import ../rules/design { Design, first_design }
-import ../rules/keeping { Kept }
 import ../rules/passing_over { most_tries }
-import ../rules/recipe { Recipe }
 import ./growing
 
 var history = History<Design>.new()
@@ -31,7 +28,9 @@ pub live finish = @current.finish
 live nursery = growing.nursery(@recipe, @current.kept, @current.is_new)
 pub live growth = @nursery.growth
 pub live is_growing = @nursery.is_growing
-pub live can_keep = not @is_growing and @growth is :grown(_)
+
+// Once the clock has grown, this has the seed that it grew from.
+pub live grown_recipe = @nursery.settled(@current).recipe
 
 // Makes one step for Undo, and saves it. A change that fails does neither.
 pub fn change<E>(make_change: fn(edit Design) fails E) fails E {
@@ -86,39 +85,4 @@ fn follow_other_tab() {
   }
 
   @history.change(edit @latest, it => it = theirs)
-}
-
-// For a change that would move the letters. Its controls are off while a face is kept, but another
-// tab may have only just kept it.
-pub fn rearrange(make_change: fn(edit Recipe)) {
-  change(it => {
-    var changed = copy it.recipe
-    make_change(edit changed)
-    it.rearrange(changed)
-  })
-}
-
-pub fn regrow() { rearrange(it => it.seed = it.seed +% 1) }
-
-// Keeps the face that's on show, unless another tab has only just changed it.
-pub fn keep_face() {
-  :grown(grown) = @growth else return
-  (kept, shown) = (Kept(grown.face), @nursery.settled(@current).recipe)
-  if @can_keep {
-    change(it => if it.kept is none and not it.is_new and it.recipe == shown { it.kept = kept })
-  }
-}
-
-pub action let_regrow() {
-  skip if running
-
-  asked_about = copy @current.kept
-  detail = "Its letters will change, so it won't match a face that you've cut. "
-    + "Undo brings it back, until you leave the page."
-  if not await dialog.confirm("Let this face regrow?", detail: detail, accept: "Let it go") {
-    return
-  }
-
-  // Another tab may have kept another face meanwhile.
-  change(it => if it.kept == asked_about { it = Design { ..it, kept: none, is_new: true } })
 }

@@ -1,7 +1,5 @@
 // Changes to the phrases. Each fails with a Mistake if a face is kept that can't say the new day.
-import widgets/dialog
 import ../rules/entries
-import ../rules/examples { Example }
 import ../rules/lines { Line }
 import ./dial
 import ./studio
@@ -30,18 +28,4 @@ pub fn rename_hour(hour: Int, text: Str) {
     wording.hour_names[hour % 12] = name
     it.reword(wording)
   })
-}
-
-pub action start_from(example: Example) {
-  skip if running
-
-  is_own_work = not Example.all.any(other => other.wording() == studio.recipe.wording)
-  if is_own_work {
-    detail = "Undo brings yours back, until you leave the page."
-    if not await dialog.confirm("Replace your phrases?", detail: detail, accept: "Replace") {
-      return
-    }
-  }
-
-  studio.rearrange(it => it.wording = example.wording())
 }

@@ -4,6 +4,7 @@ import ../rules/design { Finish }
 import ../rules/drawing
 import ../rules/entries { Mistake }
 import ../rules/shapes { Shape }
+import ../state/arranging
 import ../state/fields
 import ../state/studio
 import ./clock_face { Glyph }
@@ -25,7 +26,7 @@ view Shapes() {
           class="plain"
           aria-pressed={shape == studio.recipe.shape}
           disabled={studio.is_kept}
-          on.click={studio.rearrange(it => it.shape = shape)}
+          on.click={arranging.choose_shape(shape)}
         >
           <svg viewBox={plate.view_box()} aria-hidden="true">
             <path d={drawing.path_of(plate.outline)}/>
@@ -44,7 +45,7 @@ view Names() {
   fn hide(chosen: [combobox.Option]) {
     (names, refusal) = entries.read_names(chosen.map(chip => chip.label), studio.recipe.names)
     @mistake = refusal
-    studio.rearrange(it => it.names = names)
+    arranging.hide_names(names)
     if studio.is_kept {
       fields.tell("Another tab has kept this face, so its names can't change.")
     } else if refusal is some(mistake) {

@@ -5,6 +5,7 @@ import ../rules/design { Design }
 import ../rules/examples { Example }
 import ../rules/lines { Line }
 import ../rules/wording { Speaker }
+import ../state/arranging
 import ../state/dial
 import ../state/studio
 import ../state/writing
@@ -67,7 +68,7 @@ view Examples() {
     <menus.Menu class="small" disabled={studio.is_kept}>
       view label() { "Start from an example" <Icon name={icons.chevron_down}/> }
       for example in Example.all {
-        <menus.MenuItem aria-label={example.title} on.click={writing.start_from(example)}>
+        <menus.MenuItem aria-label={example.title} on.click={arranging.start_from(example)}>
           <span class="example">{example.title}<q class="muted">{example.sample}</q></span>
         </menus.MenuItem>
       }

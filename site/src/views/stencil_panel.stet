@@ -5,6 +5,7 @@ import ../rules/drawing
 import ../rules/grown { Grown }
 import ../rules/shapes { pitch }
 import ../rules/stencil { Options, Style }
+import ../state/arranging
 import ../state/cutting
 import ../state/studio
 import ./clock_face { Glyph }
@@ -15,8 +16,8 @@ pub view Keeping() {
     <p class="hint">"A face that's kept holds on to its letters when you change your phrases."</p>
     // It's one button, so that it still has the focus once it's been pressed.
     <button
-      disabled={not studio.is_kept and not studio.can_keep}
-      on.click={if studio.is_kept { studio.let_regrow() } else { studio.keep_face() }}
+      disabled={not studio.is_kept and not arranging.can_keep}
+      on.click={if studio.is_kept { arranging.let_regrow() } else { arranging.keep_face() }}
     >
       if studio.is_kept {
         <Icon name={icons.sprout}/>"Let it regrow"

@@ -1,5 +1,6 @@
 import icons { Icon }
 import widgets/tooltips
+import ../state/arranging
 import ../state/screen
 import ../state/studio
 
@@ -27,7 +28,7 @@ pub view Toolbar() {
       class="ghost"
       data-tip="Lay out the same words another way"
       disabled={studio.is_kept}
-      on.click={studio.regrow()}
+      on.click={arranging.regrow()}
     >
       <Icon name={icons.sprout}/>"Regrow"
     </button>
