@@ -42,10 +42,10 @@ pub action start_from(example: Example) {
 pub fn keep_face() {
   :grown(grown) = studio.growth else return
   if not @can_keep { return }
-  (kept, shown) = (Kept(grown.face), copy studio.grown_recipe)
+  (kept, shown) = (Kept(grown.face), copy studio.recipe_on_show)
   studio.change(it => {
     is_kept_already = it.kept is not none
-    wants_another_face = it.is_new or it.recipe != shown
+    wants_another_face = it.is_new or some(it.recipe) != shown
     if not is_kept_already and not wants_another_face { it.kept = kept }
   })
 }

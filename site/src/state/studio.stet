@@ -25,12 +25,10 @@ pub live recipe = @current.recipe
 pub live is_kept = @current.kept is not none
 pub live finish = @current.finish
 
-live nursery = growing.nursery(@recipe, @current.kept, @current.is_new)
+live nursery = growing.nursery(@current)
 pub live growth = @nursery.growth
 pub live is_growing = @nursery.is_growing
-
-// Once the clock has grown, this has the seed that it grew from.
-pub live grown_recipe = @nursery.settled(@current).recipe
+pub live recipe_on_show = @nursery.recipe_on_show
 
 // Makes one step for Undo, and saves it. A change that fails does neither.
 pub fn change<E>(make_change: fn(edit Design) fails E) fails E {
@@ -42,7 +40,11 @@ pub fn change<E>(make_change: fn(edit Design) fails E) fails E {
 // A change builds on the newest saved design, and on the seed of the face that it showed.
 fn catch_up() {
   @saved.read_again()
-  @latest = @nursery.settled(@latest)
+  take_chosen_seed()
+}
+
+fn take_chosen_seed() {
+  if @nursery.chosen_seed(@latest) is some(seed) { @latest = @latest.settled(seed) }
 }
 
 fn save() {
@@ -74,7 +76,7 @@ pub fn redo_change() {
 fn follow_other_tab() {
   theirs = copy @saved.value
   @is_from_other_tab = true
-  @latest = @nursery.settled(@latest)
+  take_chosen_seed()
 
   // If all that they did was to finish growing this design first, it's still the same step.
   seed = theirs.recipe.seed

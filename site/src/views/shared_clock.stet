@@ -19,7 +19,7 @@ pub view SharedClock(code: Str) {
 }
 
 view Gift(gift: Design) {
-  live nursery = growing.nursery(gift.recipe, gift.kept, gift.is_new)
+  live nursery = growing.nursery(gift)
 
   <BigClock growth={@nursery.growth} shown={gift}>
     <ClockButton on.press={screen.fill_screen()}>"Full screen"</ClockButton>
