@@ -75,7 +75,7 @@ pub fn Design.rearrange(edit self, recipe: Recipe) {
 }
 
 // The design once its new face has grown from this seed.
-pub fn Design.settled(self, seed: u32) -> Design {
+pub fn Design.settled(take self, seed: u32) -> Design {
   claim result.recipe.seed == seed and not result.is_new
   claim result.recipe.wording == @recipe.wording and result.recipe.names == @recipe.names
   claim result.recipe.shape == @recipe.shape and result.finish == @finish and result.kept == @kept

@@ -4,7 +4,7 @@ import ./manners
 import ./recipe { Recipe }
 import ./search/grow
 
-pub const most_tries = 10
+const most_tries = 10
 
 // The seed to use, and the clock that it grows, which is none if the words don't fit.
 pub fn first_clean(recipe: Recipe) -> (u32, Grown?) {
@@ -13,6 +13,7 @@ pub fn first_clean(recipe: Recipe) -> (u32, Grown?) {
 
   spec passed_over = result.0 -% recipe.seed
   claim passed_over < 10
+  claim could_choose(result.0, recipe.seed)
   claim every presses: u32 {
     if presses < passed_over { not is_clean_after(recipe, presses) }
   }
@@ -43,6 +44,9 @@ pub fn first_clean(recipe: Recipe) -> (u32, Grown?) {
 
   (recipe.seed, first)
 }
+
+// Whether this seed is one of those that are tried, starting from `first`.
+pub fn could_choose(seed: u32, first: u32) -> Bool { seed -% first < most_tries }
 
 spec fn is_clean_after(recipe: Recipe, presses: u32) -> Bool {
   grow.grow(Recipe { ..recipe, seed: recipe.seed +% presses }) is some(grown)

@@ -1,11 +1,9 @@
-// The design that's being worked on, and the clock that has grown from it.
+// The design that's being worked on, which every tab saves in one place, and its clock. The
+// commands that change it are in writing.stet and arranging.stet.
 import storage
-import extra/undo { History }
 import ../rules/design { Design, first_design }
-import ../rules/passing_over { most_tries }
+import ../rules/steps { Steps }
 import ./growing
-
-var history = History<Design>.new()
 
 live saved = storage.slot(
   "design",
@@ -14,12 +12,13 @@ live saved = storage.slot(
   on.outside_change: follow_other_tab(),
 )
 
-// The design that the history leads up to. It's still here when another tab replaces the saved one.
-var latest = @saved.value
+// These have their own copy of the latest design, which is still there when another tab replaces
+// the saved one.
+var steps = Steps(@saved.value)
 var is_from_other_tab = false
 
-pub live can_undo = @history.can_undo()
-pub live can_redo = @history.can_redo()
+pub live can_undo = @steps.can_undo()
+pub live can_redo = @steps.can_redo()
 pub live current = @saved.value
 pub live recipe = @current.recipe
 pub live is_kept = @current.kept is not none
@@ -33,8 +32,34 @@ pub live recipe_on_show = @nursery.recipe_on_show
 // Makes one step for Undo, and saves it. A change that fails does neither.
 pub fn change<E>(make_change: fn(edit Design) fails E) fails E {
   catch_up()
-  @history.change(edit @latest, make_change)
+  @steps.change(make_change)
   save()
+}
+
+// These catch up too, or a tab that missed a face being kept would save an older design over it.
+pub fn undo_change() {
+  catch_up()
+  if @steps.undo() { save() }
+}
+
+pub fn redo_change() {
+  catch_up()
+  if @steps.redo() { save() }
+}
+
+// Saving a new face's seed is left to the tab that asked for the face, since a save from the
+// background could cross with the person's next change.
+task save_seed {
+  run while @current.is_new and not @is_growing and not @is_from_other_tab
+
+  catch_up()
+  if not @is_from_other_tab { save() }
+}
+
+fn follow_other_tab() {
+  @is_from_other_tab = true
+  take_chosen_seed()
+  @steps.follow(@saved.value)
 }
 
 // A change builds on the newest saved design, and on the seed of the face that it showed.
@@ -44,47 +69,10 @@ fn catch_up() {
 }
 
 fn take_chosen_seed() {
-  if @nursery.chosen_seed(@latest) is some(seed) { @latest = @latest.settled(seed) }
+  if @nursery.chosen_seed(@steps.latest) is some(seed) { @steps.take_seed(seed) }
 }
 
 fn save() {
   @is_from_other_tab = false
-  @saved.set(@latest)
-}
-
-// Saves a new face's seed, as part of the step that asked for it. That's left to the tab that made
-// the change, since a save from the background could cross with the person's next one.
-task save_seed {
-  run while @current.is_new and not @is_growing and not @is_from_other_tab
-
-  catch_up()
-  if not @is_from_other_tab { save() }
-}
-
-// These read again too, or a tab that missed a face being kept would save an older design over it.
-pub fn undo_change() {
-  catch_up()
-  if @history.undo(edit @latest) { save() }
-}
-
-pub fn redo_change() {
-  catch_up()
-  if @history.redo(edit @latest) { save() }
-}
-
-// Another tab's change is a step like any other, so Undo neither skips it nor stops at it.
-fn follow_other_tab() {
-  theirs = copy @saved.value
-  @is_from_other_tab = true
-  take_chosen_seed()
-
-  // If all that they did was to finish growing this design first, it's still the same step.
-  seed = theirs.recipe.seed
-  if @latest.is_new
-      and seed -% @latest.recipe.seed < most_tries
-      and theirs == @latest.settled(seed) {
-    @latest = theirs
-  }
-
-  @history.change(edit @latest, it => it = theirs)
+  @saved.set(@steps.latest)
 }
