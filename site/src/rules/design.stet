@@ -45,7 +45,7 @@ spec fn Design.can_say_its_phrases(self) -> Bool {
   if @kept is some(kept) { kept.clock(@recipe) succeeds } else { true }
 }
 
-// Fails with a Mistake if a face is kept that can't say the new words.
+// Fails with a Refusal if a face is kept that can't say the new words.
 pub fn Design.reword(edit self, wording: Wording) {
   spec is_new = old @is_new or (old @kept is none and wording != old @recipe.wording)
   spec wanted = Design { ..old self, recipe: Recipe { ..old @recipe, wording }, is_new }

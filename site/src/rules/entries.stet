@@ -4,7 +4,8 @@ import ./recipe { most_names }
 import ./spelling
 import ./wording { Blank, Name, Saying, longest_name, longest_saying }
 
-pub data Mistake { message: Text }
+// Why a change wasn't made.
+pub data Refusal { message: Text }
 
 pub const hourly_blanks: List<Blank> = [:hour, :next]
 pub const span_blanks: List<Blank> = [:hour, :next, :time]
@@ -18,18 +19,18 @@ pub fn tidied(text: Str) -> Text {
   tidy
 }
 
-// Objects to the first character that the face would get wrong. This is no part of the types Saying
+// Refuses the first character that the face would get wrong. This is no part of the types Saying
 // and Name, since a design that was saved with such a character still has to open.
-fn objection_to(text: Str) -> Mistake? {
+fn refusal_of_signs(text: Str) -> Refusal? {
   for sign in text.chars {
     if is_dropped_number(sign) {
-      return Mistake {
+      return Refusal {
         message: "The face can't show “{sign}”. Write it in letters or plain digits.",
       }
     }
 
     if is_right_to_left(sign) {
-      return Mistake { message: "The face reads left to right, so it can't show “{sign}”." }
+      return Refusal { message: "The face reads left to right, so it can't show “{sign}”." }
     }
   }
 
@@ -61,40 +62,40 @@ pub fn has_stray_bracket(saying: Str, blanks: [Blank]) -> Bool {
 }
 
 pub fn read_saying(text: Str, blanks: [Blank]) -> Saying {
-  if objection_to(text) is some(objection) { fail objection }
+  if refusal_of_signs(text) is some(refusal) { fail refusal }
   saying = tidied(text)
-  if not spelling.has_letter(saying) { fail Mistake { message: "Write at least one word." } }
+  if not spelling.has_letter(saying) { fail Refusal { message: "Write at least one word." } }
   if has_stray_bracket(saying, blanks) {
     marks = blanks.map(blank => blank.mark).join(" or ")
-    fail Mistake { message: "Square brackets are only for {marks}." }
+    fail Refusal { message: "Square brackets are only for {marks}." }
   }
 
-  Saying.of(saying) else fail Mistake { message: "Keep it to {longest_saying} characters." }
+  Saying.of(saying) else fail Refusal { message: "Keep it to {longest_saying} characters." }
 }
 
 pub fn read_name(text: Str) -> Name {
-  if objection_to(text) is some(objection) { fail objection }
+  if refusal_of_signs(text) is some(refusal) { fail refusal }
   name = tidied(text)
   if not spelling.has_letter(name) {
-    fail Mistake { message: "A name needs at least one letter." }
+    fail Refusal { message: "A name needs at least one letter." }
   }
 
   if name.has('[') or name.has(']') {
-    fail Mistake { message: "A name can't have square brackets." }
+    fail Refusal { message: "A name can't have square brackets." }
   }
 
-  Name.of(name) else fail Mistake { message: "“{name}” is over {longest_name} characters long." }
+  Name.of(name) else fail Refusal { message: "“{name}” is over {longest_name} characters long." }
 }
 
 // `texts` is the whole list as it's now wanted. Adds each new name that can be hidden, and says why
 // if any can't. Those that are `hidden` already aren't read again, as the rules may have changed.
-pub fn read_names(texts: [Text], hidden: [Name]) -> (List<Name>, Mistake?) {
+pub fn read_names(texts: [Text], hidden: [Name]) -> (List<Name>, Refusal?) {
   claim every name in hidden {
     if texts.has(name) { result.0.has(name) }
   }
 
   var names = hidden.filter(name => texts.has(name))
-  var refusals = List<Mistake>()
+  var refusals = List<Refusal>()
   for at, text in texts {
     if hidden.any(name => name == text) { continue }
     names.insert(at - refusals.size, read_new_name(text, names)) catch refusal {
@@ -105,17 +106,17 @@ pub fn read_names(texts: [Text], hidden: [Name]) -> (List<Name>, Mistake?) {
   // A name that's being corrected is missing from `texts`, and stays if nothing takes its place.
   if not refusals.is_empty() and names.all(name => hidden.has(name)) { names = hidden }
   typed = texts.filter(text => not hidden.any(name => name == text)).join(",")
-  (names, objection_to(typed) else refusals.last())
+  (names, refusal_of_signs(typed) else refusals.last())
 }
 
 fn read_new_name(text: Str, others: [Name]) -> Name {
   name = read_name(text)
   if others.any(other => spelling.letters_of(other) == spelling.letters_of(name)) {
-    fail Mistake { message: "“{name}” is already hidden." }
+    fail Refusal { message: "“{name}” is already hidden." }
   }
 
   if others.size == most_names {
-    fail Mistake { message: "A clock can hide {most_names} names." }
+    fail Refusal { message: "A clock can hide {most_names} names." }
   }
 
   name

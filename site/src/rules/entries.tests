@@ -2,10 +2,10 @@ import unicode
 import ./samples { all_in }
 
 // What's said about this text as a phrase, and as a name.
-fn complaints(text: Str) -> (Text?, Text?) {
+fn refusals(text: Str) -> (Text?, Text?) {
   var as_phrase: Text? = none, as_name: Text? = none
-  _ = read_saying(text, span_blanks) catch mistake { as_phrase = mistake.message }
-  _ = read_name(text) catch mistake { as_name = mistake.message }
+  _ = read_saying(text, span_blanks) catch refusal { as_phrase = refusal.message }
+  _ = read_name(text) catch refusal { as_name = refusal.message }
   (as_phrase, as_name)
 }
 
@@ -29,7 +29,7 @@ test "every sign for a number either reaches the face or is refused" {
     if backward_digits.has(sign) { continue }
     text = "at {sign} ish"
     is_on_face = spelling.letters_of(text).has(sign)
-    expect complaints(text) == if is_on_face { (none, none) } else { both(lost_number(sign)) }
+    expect refusals(text) == if is_on_face { (none, none) } else { both(lost_number(sign)) }
   }
 }
 
@@ -56,7 +56,7 @@ fn right_to_left() -> List<Text> {
 }
 
 test "every letter or digit that's written right to left is refused" {
-  for sign in right_to_left() { expect complaints("at {sign} ish") == both(backward(sign)) }
+  for sign in right_to_left() { expect refusals("at {sign} ish") == both(backward(sign)) }
 }
 
 test "any character but a number, a bracket or a right-to-left one is saved as it was typed" {
@@ -72,11 +72,11 @@ test "any character but a number, a bracket or a right-to-left one is saved as i
 test "the first sign is named, ahead of anything else that's wrong with the text" {
   (sign, message) = each(("¾", lost_number("¾")), ("ש", backward("ש")))
   text = each("#", "# ½", "# س", "[oops] #²", "far too long ".repeat(5) + "#").replace("#", sign)
-  expect complaints(text) == both(message)
+  expect refusals(text) == both(message)
 }
 
 test "of several names that are pasted at once, the first sign is named and good ones are hidden" {
-  (names, mistake) = read_names(["Ivy", "!!!", "Al²", "Bo", "Cy³", "IVY"], ["Ivy"])
+  (names, refusal) = read_names(["Ivy", "!!!", "Al²", "Bo", "Cy³", "IVY"], ["Ivy"])
   expect names == ["Ivy", "Bo"]
-  expect mistake?.message == lost_number("²")
+  expect refusal?.message == lost_number("²")
 }

@@ -1,6 +1,6 @@
 // A face that has been kept. It's saved letter by letter, so it doesn't depend on the search.
 import json { Json }
-import ./entries { Mistake }
+import ./entries { Refusal }
 import ./face { Face, Grid, Layout, Run }
 import ./grown { Grown }
 import ./numbering
@@ -31,7 +31,7 @@ pub fn Kept.new(face: Face) -> Kept {
   Kept { grid: face.grid, hidden: face.hidden, words: words.keys(), phrases }
 }
 
-// The kept letters, lit with the recipe's phrases. Fails with a Mistake if they can't say those.
+// The kept letters, lit with the recipe's phrases. Fails with a Refusal if they can't say those.
 pub fn Kept.clock(self, recipe: Recipe) -> Grown {
   claim if succeeds {
     result.face.grid == @grid
@@ -49,11 +49,11 @@ pub fn Kept.clock(self, recipe: Recipe) -> Grown {
     }
   }
 
-  damaged = Mistake { message: "The kept face is damaged." }
+  damaged = Refusal { message: "The kept face is damaged." }
   cut = @as_cut(recipe.names.map(name => spelling.letters_of(name))) else fail damaged
   face = relighting.relight(cut, recipe.wording.day()) catch gap {
     refusal = "At {clock_time(gap.minute)} this face can't say {spelling.text_of(gap.phrase)}."
-    fail Mistake { message: "{refusal} There's no place for {gap.word.join("")}." }
+    fail Refusal { message: "{refusal} There's no place for {gap.word.join("")}." }
   }
 
   columns = @grid.rows.first()?.size else 0

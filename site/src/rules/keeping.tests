@@ -76,5 +76,5 @@ test "a kept face that breaks the rules has no clock" {
     else => other.names = ["Jo"]
   }
 
-  expect kept.clock(other) fails Mistake { message: "The kept face is damaged." }
+  expect kept.clock(other) fails Refusal { message: "The kept face is damaged." }
 }

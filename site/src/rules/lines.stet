@@ -1,5 +1,5 @@
 // Adding, changing and removing the lines of a wording.
-import ./entries { Mistake }
+import ./entries { Refusal }
 import ./timetable { Stretch }
 import ./wording { Hourly, Minute, MinutePast, Span, Speaker, Wording, most_spans }
 
@@ -8,14 +8,14 @@ pub type Line = hourly(Hourly) | span(Span)
 
 pub fn read_hourly(minute: Str, saying: Str) -> Line {
   from = MinutePast.of(minute.trim().to_int() else -1)
-    else fail Mistake { message: "Give a minute from 0 to 59." }
+    else fail Refusal { message: "Give a minute from 0 to 59." }
   :hourly(Hourly { from, saying: entries.read_saying(saying, entries.hourly_blanks) })
 }
 
 pub fn read_span(start: Minute?, end: Minute?, saying: Str) -> Line {
-  (some(from), some(until)) = (start, end) else fail Mistake { message: "Give both times." }
+  (some(from), some(until)) = (start, end) else fail Refusal { message: "Give both times." }
   if from == until {
-    fail Mistake { message: "It can't start and end at the same time." }
+    fail Refusal { message: "It can't start and end at the same time." }
   }
 
   :span(Span { from, until, saying: entries.read_saying(saying, entries.span_blanks) })
@@ -42,7 +42,7 @@ pub fn with_line(wording: Wording, line: Line, replaced: Line?) -> Wording {
   match line {
     :hourly(added) => {
       if hourly.first_where(other => other.from == added.from) is some(rival) {
-        fail Mistake { message: "“{rival.saying}” already starts at that minute." }
+        fail Refusal { message: "“{rival.saying}” already starts at that minute." }
       }
 
       hourly.push(added)
@@ -51,11 +51,11 @@ pub fn with_line(wording: Wording, line: Line, replaced: Line?) -> Wording {
     :span(added) => {
       if spans.first_where(other => (other.from, other.until) == (added.from, added.until))
           is some(rival) {
-        fail Mistake { message: "“{rival.saying}” already has just those times." }
+        fail Refusal { message: "“{rival.saying}” already has just those times." }
       }
 
       if spans.size == most_spans {
-        fail Mistake { message: "A clock can have {most_spans} special times." }
+        fail Refusal { message: "A clock can have {most_spans} special times." }
       }
 
       spans.push(added)

@@ -4,18 +4,18 @@ import ./examples { Example }
 
 expect read_hourly(" 07 ", " gone [hour] ") == :hourly(Hourly { from: 7, saying: "gone [hour]" })
 
-expect read_hourly(each("", "60", "-1", "ten"), "gone") fails Mistake {
+expect read_hourly(each("", "60", "-1", "ten"), "gone") fails Refusal {
   message: "Give a minute from 0 to 59.",
 }
 
-expect read_hourly("5", each("[time]", "[Hour]", "[hour")) fails Mistake {
+expect read_hourly("5", each("[time]", "[Hour]", "[hour")) fails Refusal {
   message: "Square brackets are only for [hour] or [next].",
 }
 
-expect read_span(0, none, "tea") fails Mistake { message: "Give both times." }
-expect read_span(5, 5, "tea") fails Mistake { message: "It can't start and end at the same time." }
-expect read_span(5, 6, " ?! ") fails Mistake { message: "Write at least one word." }
-expect read_span(5, 6, "é".repeat(61)) fails Mistake { message: "Keep it to 60 characters." }
+expect read_span(0, none, "tea") fails Refusal { message: "Give both times." }
+expect read_span(5, 5, "tea") fails Refusal { message: "It can't start and end at the same time." }
+expect read_span(5, 6, " ?! ") fails Refusal { message: "Write at least one word." }
+expect read_span(5, 6, "é".repeat(61)) fails Refusal { message: "Keep it to 60 characters." }
 expect read_span(5, 6, "é".repeat(60)) is :span(_)
 
 test "a line may keep its own time, but not take another's" {
@@ -24,15 +24,15 @@ test "a line may keep its own time, but not take another's" {
   expect with_line(vague, read_hourly("10", "past"), gone).hourly[0].saying == "past"
   expect with_line(vague, read_hourly("40", "past"), gone).hourly.map(line => Int(line.from))
     == [35, 40, 52]
-  expect with_line(vague, read_hourly("35", "past"), gone) fails Mistake { .. }
-  expect with_line(vague, read_span(712, 730, "lunch"), none) fails Mistake { .. }
+  expect with_line(vague, read_hourly("35", "past"), gone) fails Refusal { .. }
+  expect with_line(vague, read_span(712, 730, "lunch"), none) fails Refusal { .. }
 }
 
 test "a full list of spans can be changed, but not added to" {
   var full = Example.station.wording()
   for from in 0..48 { full = with_line(full, read_span(from, 100, "tea"), none) }
 
-  expect with_line(full, read_span(50, 100, "tea"), none) fails Mistake { .. }
+  expect with_line(full, read_span(50, 100, "tea"), none) fails Refusal { .. }
   expect with_line(full, read_span(50, 100, "tea"), read_span(0, 100, "tea")).spans.size == 48
 }
 

@@ -1,6 +1,7 @@
 // The commands that move the letters, and those that keep them where they are or let them go.
 import widgets/dialog
 import ../rules/design { Design }
+import ../rules/entries { Refusal }
 import ../rules/examples { Example }
 import ../rules/keeping { Kept }
 import ../rules/recipe { Recipe }
@@ -22,7 +23,17 @@ fn change_recipe(make_change: fn(edit Recipe)) {
 
 pub fn regrow() { change_recipe(it => it.seed = it.seed +% 1) }
 pub fn choose_shape(shape: Shape) { change_recipe(it => it.shape = shape) }
-pub fn hide_names(names: [Name]) { change_recipe(it => it.names = names) }
+
+// Fails with a Refusal if the face is kept, so that a name that has been typed isn't lost silently.
+pub fn hide_names(names: [Name]) {
+  studio.change(it => {
+    if it.kept is not none {
+      fail Refusal { message: "Another tab has kept this face, so its names can't change." }
+    }
+
+    it.rearrange(Recipe { ..it.recipe, names })
+  })
+}
 
 pub action start_from(example: Example) {
   skip if running

@@ -1,10 +1,11 @@
 // The hours and the hidden names are entered by leaving their fields, as well as by Enter.
 import widgets/toasts
+import ../rules/entries { Refusal }
 
 // A refusal is drawn under its field. But whatever took the person from the field may remove that,
 // clear it or be far from it, so then the message goes with them too.
-pub fn tell_if_left(id: Str, message: Str) {
-  if not Window.find("#{id}", "").any(((_, has_focus)) => has_focus) { tell(message) }
+pub fn tell_if_left(id: Str, refusal: Refusal) {
+  if not Window.find("#{id}", "").any(((_, has_focus)) => has_focus) { tell(refusal) }
 }
 
-pub fn tell(message: Str) { toasts.show(message, kind: :error, duration: 10s) }
+pub fn tell(refusal: Refusal) { toasts.show(refusal.message, kind: :error, duration: 10s) }

@@ -1,4 +1,4 @@
-// Changes to the phrases. Each fails with a Mistake if a face is kept that can't say the new day.
+// Changes to the phrases. Each fails with a Refusal if a face is kept that can't say the new day.
 import ../rules/entries
 import ../rules/lines { Line }
 import ./dial

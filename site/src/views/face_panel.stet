@@ -2,12 +2,14 @@
 import widgets/combobox
 import ../rules/design { Finish }
 import ../rules/drawing
-import ../rules/entries { Mistake }
+import ../rules/entries
 import ../rules/shapes { Shape }
 import ../state/arranging
 import ../state/fields
+import ../state/refusals
 import ../state/studio
 import ./clock_face { Glyph }
+import ./refusal_alert { RefusalAlert }
 
 pub view FacePanel() {
   <Shapes/>
@@ -39,18 +41,19 @@ view Shapes() {
 }
 
 view Names() {
-  var mistake: Mistake? = none
+  live notice = refusals.notice(:names)
   live chips = studio.recipe.names.map(name => combobox.Option { value: name, label: name })
 
   fn hide(chosen: [combobox.Option]) {
     (names, refusal) = entries.read_names(chosen.map(chip => chip.label), studio.recipe.names)
-    @mistake = refusal
-    arranging.hide_names(names)
-    if studio.is_kept {
-      fields.tell("Another tab has kept this face, so its names can't change.")
-    } else if refusal is some(mistake) {
-      fields.tell_if_left("names", mistake.message)
+    if refusal is some(why) { @notice.show(why) } else { @notice.clear() }
+    arranging.hide_names(names) catch too_late {
+      // The field goes now that the face is kept, and its notice with it.
+      fields.tell(too_late)
+      return
     }
+
+    if refusal is some(why) { fields.tell_if_left("names", why) }
   }
 
   <section>
@@ -76,7 +79,7 @@ view Names() {
         chosen={@chips}
         on.change={hide(value)}
       />
-      if @mistake is some(mistake) { <p class="danger" role="alert">{mistake.message}</p> }
+      <RefusalAlert from={@notice}/>
     }
   </section>
 }

@@ -1,23 +1,18 @@
-import ../rules/design { Design }
 import ../state/fields
+import ../state/refusals
 import ../state/studio
 import ../state/writing
+import ./refusal_alert { RefusalAlert }
 
 pub view HourNames() {
-  var complaint = ""
-
-  // What a kept face couldn't say only stands until the design changes.
-  var tried_on: Design? = none
-  live is_stale = @tried_on is some(tried) and tried.kept is not none and tried != studio.current
+  live notice = refusals.notice(:hours)
 
   fn rename(hour: Int, text: Str) {
-    @complaint = ""
-    writing.rename_hour(hour, text) catch mistake {
-      @complaint = mistake.message
-      fields.tell_if_left("hour-{hour}", mistake.message)
+    @notice.clear()
+    writing.rename_hour(hour, text) catch refusal {
+      @notice.show(refusal)
+      fields.tell_if_left("hour-{hour}", refusal)
     }
-
-    @tried_on = studio.current
   }
 
   <section>
@@ -38,8 +33,6 @@ pub view HourNames() {
         </div>
       }
     </div>
-    if not @complaint.is_empty() and not @is_stale {
-      <p class="danger" role="alert">{@complaint}</p>
-    }
+    <RefusalAlert from={@notice}/>
   </section>
 }

@@ -6,8 +6,10 @@ import ../rules/lines { Line }
 import ../rules/spelling
 import ../rules/wording { Blank, Minute }
 import ../state/dial
+import ../state/refusals
 import ../state/studio
 import ../state/writing
+import ./refusal_alert { RefusalAlert }
 
 pub type Subject = new_hourly | new_span | existing(Line)
 
@@ -37,7 +39,7 @@ fn minute_of(entered: TimeOfDay?) -> Minute? {
 
 pub view LineEditor(subject: Subject, on.close) {
   var fields = fields_for(subject)
-  var complaint = ""
+  live notice = refusals.notice(:dialog)
   live is_hourly = subject is :new_hourly | :existing(:hourly(_))
   live title = if @is_hourly { "A phrase for every hour" } else { "A special time" }
 
@@ -60,10 +62,7 @@ pub view LineEditor(subject: Subject, on.close) {
   }
 
   <dialog.AlertDialog aria-label={@title} on.close={on.close()}>
-    <form
-      on.submit={save() catch mistake { @complaint = mistake.message }}
-      on.input={@complaint = ""}
-    >
+    <form on.submit={save() catch refusal { @notice.show(refusal) }} on.input={@notice.clear()}>
       <h2>{@title}</h2>
       if @is_hourly {
         <SayingField
@@ -91,7 +90,7 @@ pub view LineEditor(subject: Subject, on.close) {
           <label>"Until" <input type="time" value={edit @fields.until}/></label>
         </div>
       }
-      if not @complaint.is_empty() { <p class="alert danger" role="alert">{@complaint}</p> }
+      <RefusalAlert class="alert" from={@notice}/>
       <footer>
         <button type="button" on.click={on.close()}>"Cancel"</button>
         <button class="primary">"Save"</button>

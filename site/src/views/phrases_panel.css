@@ -15,8 +15,8 @@ li {
 
 li:hover { background: var(--muted) }
 li.speaking { background: color-mix(in srgb, var(--primary) 13%, transparent) }
-li:has(> p) { flex-wrap: wrap; row-gap: 0 }
-li > p { flex-basis: 100%; margin: 0 0 0.4rem; font-size: 0.875rem }
+li:has(> .refusal) { flex-wrap: wrap; row-gap: 0 }
+li > .refusal { flex-basis: 100%; margin: 0 0 0.4rem; font-size: 0.875rem }
 li > .icon { color: var(--muted-foreground) }
 
 .when {

@@ -1,16 +1,17 @@
 // The household's phrases.
 import icons { Icon }
 import widgets/menus
-import ../rules/design { Design }
 import ../rules/examples { Example }
 import ../rules/lines { Line }
 import ../rules/wording { Speaker }
 import ../state/arranging
 import ../state/dial
+import ../state/refusals
 import ../state/studio
 import ../state/writing
 import ./hour_names { HourNames }
 import ./line_editor { LineEditor, Subject }
+import ./refusal_alert { RefusalAlert }
 
 pub view PhrasesPanel() {
   var editing: Subject? = none
@@ -78,12 +79,10 @@ view Examples() {
 
 view LineRow(when: Str, line: Line, speaker: Speaker, can_go: Bool = true, on.edit) {
   live is_heard = dial.stretches.any(stretch => stretch.speaker == speaker)
-
-  // Why the line couldn't be removed, which only stands until the design changes.
-  var refusal: (Text, Design)? = none
+  live notice = refusals.notice(:line)
 
   fn remove() {
-    writing.remove(line) catch mistake { @refusal = (mistake.message, studio.current) }
+    writing.remove(line) catch refusal { @notice.show(refusal) }
   }
 
   <li class.speaking={studio.recipe.wording.speaker_at(dial.shown) == speaker}>
@@ -106,9 +105,7 @@ view LineRow(when: Str, line: Line, speaker: Speaker, can_go: Bool = true, on.ed
         <Icon name={icons.x}/>
       </button>
     }
-    if @refusal is some((message, about)) and about == studio.current {
-      <p class="danger" role="alert">{message}</p>
-    }
+    <RefusalAlert class="refusal" from={@notice}/>
   </li>
 }
 

@@ -37,7 +37,7 @@ test "changing a line replaces it, and keeps its times" {
   expect tab.count(css("#spans li")) == 7
 }
 
-test "a mistake keeps what was typed, and Cancel forgets it" {
+test "a refusal in the dialog keeps what was typed, and Cancel forgets it" {
   tab = open_at(9, 0)
   tab.click("Add an hourly phrase")
   tab.type("What you say", "soon")
