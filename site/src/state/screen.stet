@@ -4,19 +4,15 @@ import browser
 import router
 import widgets/toasts
 import ../rules/design { Design }
+import ./fields
 
 var fragment = router.fragment()
 
-// Back and Forward leave the focus in a field, and removing that would lose what's been typed. So
-// the field is left first, which enters it.
+// Whatever is being typed is entered first, while its field is still on the screen.
 task follow_address {
   restart on router.fragment()
 
-  if router.fragment() != @fragment and document.query_selector("input:focus") is some(field) {
-    field.blur()
-    await next_draw()
-  }
-
+  if router.fragment() != @fragment { await fields.leave() }
   @fragment = router.fragment()
 }
 
