@@ -24,13 +24,8 @@ fn could_be_typed(hourly: [Hourly]) -> Bool {
   var wording = Example.hungry.wording()
   wording.hourly[0].from = 59
   for line in hourly {
-    wording = lines.with_line(
-      wording,
-      lines.read_hourly("{line.from}", line.saying),
-      none,
-    ) catch _ {
-      return false
-    }
+    typed = lines.read_hourly("{line.from}", line.saying) catch _ { return false }
+    wording = lines.with_line(wording, :added(typed)) catch _ { return false }
   }
 
   true

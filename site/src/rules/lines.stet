@@ -28,18 +28,32 @@ pub fn Line.saying(self) -> Text {
   }
 }
 
-// Adds a line, in order of time, and takes out the one that it replaces.
-pub fn with_line(wording: Wording, line: Line, replaced: Line?) -> Wording {
+// What pressing Save does to a line. drafts.stet decides which of these it is.
+pub type Revision = added(Line) | changed(before: Line, after: Line) | unchanged(Line)
+
+pub fn Revision.line(self) -> Line {
+  match self {
+    :added(line) | :changed(_, line) | :unchanged(line) => line
+  }
+}
+
+// Puts the line in, in order of time, and takes out the one that it replaces.
+pub fn with_line(wording: Wording, revision: Revision) -> Wording {
   // A line that's saved as it was changes nothing, whatever has become of the wording meanwhile.
-  claim if replaced == some(line) { succeeds and result == wording }
+  claim if revision is :unchanged(_) { succeeds and result == wording }
 
   // A design without this wouldn't open again.
   claim if succeeds and wording.has_distinct_starts() { result.has_distinct_starts() }
 
-  if replaced == some(line) { return wording }
+  replaced: Line? = match revision {
+    :added(_) => none
+    :changed(before, _) => before
+    :unchanged(_) => return wording
+  }
+
   var hourly = wording.hourly.filter(other => replaced != some(:hourly(other)))
   var spans = wording.spans.filter(other => replaced != some(:span(other)))
-  match line {
+  match revision.line() {
     :hourly(added) => {
       if hourly.first_where(other => other.from == added.from) is some(rival) {
         fail Refusal { message: "“{rival.saying}” already starts at that minute." }

@@ -21,19 +21,21 @@ expect read_span(5, 6, "é".repeat(60)) is :span(_)
 test "a line may keep its own time, but not take another's" {
   vague = Example.vague.wording()
   gone = read_hourly("10", "gone [hour]")
-  expect with_line(vague, read_hourly("10", "past"), gone).hourly[0].saying == "past"
-  expect with_line(vague, read_hourly("40", "past"), gone).hourly.map(line => Int(line.from))
+  expect with_line(vague, :changed(gone, read_hourly("10", "past"))).hourly[0].saying == "past"
+  expect with_line(vague, :changed(gone, read_hourly("40", "past"))).hourly
+      .map(line => Int(line.from))
     == [35, 40, 52]
-  expect with_line(vague, read_hourly("35", "past"), gone) fails Refusal { .. }
-  expect with_line(vague, read_span(712, 730, "lunch"), none) fails Refusal { .. }
+  expect with_line(vague, :changed(gone, read_hourly("35", "past"))) fails Refusal { .. }
+  expect with_line(vague, :added(read_span(712, 730, "lunch"))) fails Refusal { .. }
 }
 
 test "a full list of spans can be changed, but not added to" {
   var full = Example.station.wording()
-  for from in 0..48 { full = with_line(full, read_span(from, 100, "tea"), none) }
+  for from in 0..48 { full = with_line(full, :added(read_span(from, 100, "tea"))) }
 
-  expect with_line(full, read_span(50, 100, "tea"), none) fails Refusal { .. }
-  expect with_line(full, read_span(50, 100, "tea"), read_span(0, 100, "tea")).spans.size == 48
+  expect with_line(full, :added(read_span(50, 100, "tea"))) fails Refusal { .. }
+  expect with_line(full, :changed(read_span(0, 100, "tea"), read_span(50, 100, "tea"))).spans.size
+    == 48
 }
 
 test "the last hourly phrase can't be removed" {
@@ -58,7 +60,7 @@ fn crowded_day(seed: u32) -> Wording {
   starts = Set.of(List.filled_by(5, _ => rng.below(2) * 720 + rng.below(90))).keys().sorted()
   for at, from in starts {
     until = (starts[(at + 1) % starts.size] + [0, 0, 1439, 5][rng.below(4)]) % 1440
-    crowded = with_line(crowded, read_span(from, until, sayings[rng.below(5)]), none) catch _ {
+    crowded = with_line(crowded, :added(read_span(from, until, sayings[rng.below(5)]))) catch _ {
       continue
     }
   }

@@ -1,5 +1,6 @@
 // How a household says the time, and which of its phrases belongs to each minute.
 import json { Json }
+import time { TimeOfDay }
 import ./spelling { Phrase }
 
 pub const minutes_in_day = 1440
@@ -49,6 +50,12 @@ pub type Speaker = span(Int) | hourly(Int)
 
 // The same in every locale, as in 08:05 or 17:00.
 pub fn clock_time(minute: Int) -> Text { "{(minute / 60).zero_pad(2)}:{(minute % 60).zero_pad(2)}" }
+
+pub fn time_of(minute: Minute) -> TimeOfDay { TimeOfDay.from_ms_since_midnight(minute * 60_000) }
+
+pub fn minute_of(entered: TimeOfDay?) -> Minute? {
+  Minute.of((try entered).ms_since_midnight() / 60_000)
+}
 
 pub fn Span.length(self) -> Int {
   claim 0 < result < minutes_in_day and (@from + result) % minutes_in_day == @until

@@ -1,8 +1,7 @@
 // The time that the clock shows, and the day's timetable.
 import locale
-import time { TimeOfDay }
 import ../rules/timetable
-import ../rules/wording { Minute, minutes_in_day }
+import ../rules/wording { Minute, minutes_in_day, time_of }
 import ./studio
 
 // This is a value of its own, so that a new shape or seed doesn't have the day walked again.
@@ -44,5 +43,4 @@ fn local_minute() -> Minute {
   (Clock.now().ms().floor_div(60_000) + Window.utc_offset_minutes()).floor_mod(minutes_in_day)
 }
 
-pub fn time_of(minute: Minute) -> TimeOfDay { TimeOfDay.from_ms_since_midnight(minute * 60_000) }
 pub fn label(minute: Minute) -> Text { locale.time(time_of(minute)) }

@@ -1,13 +1,13 @@
 // Changes to the phrases. Each fails with a Refusal if a face is kept that can't say the new day.
 import ../rules/entries
-import ../rules/lines { Line }
+import ../rules/lines { Line, Revision }
 import ./dial
 import ./studio
 
 // Also fails if the line clashes with another.
-pub fn save(line: Line, replaced: Line?) {
-  studio.change(it => it.reword(lines.with_line(it.recipe.wording, line, replaced)))
-  try_out(line)
+pub fn save(revision: Revision) {
+  studio.change(it => it.reword(lines.with_line(it.recipe.wording, revision)))
+  try_out(revision.line())
 }
 
 pub fn remove(line: Line) {

@@ -1,72 +1,31 @@
 // The dialog in which one phrase is written.
-import time { TimeOfDay }
 import widgets/dialog
+import ../rules/drafts { Subject }
 import ../rules/entries
-import ../rules/lines { Line }
 import ../rules/spelling
-import ../rules/wording { Blank, Minute }
+import ../rules/wording { Blank, Minute, minute_of }
 import ../state/dial
 import ../state/refusals
 import ../state/studio
 import ../state/writing
 import ./refusal_alert { RefusalAlert }
 
-pub type Subject = new_hourly | new_span | existing(Line)
-
-// What's in the fields. An hourly phrase has a minute, and a span has the two times.
-data Fields {
-  saying: Text = "",
-  minute: Text = "",
-  from: TimeOfDay? = none,
-  until: TimeOfDay? = none,
-}
-
-fn fields_for(subject: Subject) -> Fields {
-  match subject {
-    :new_hourly | :new_span => Fields {}
-    :existing(:hourly(line)) => Fields { saying: line.saying, minute: "{line.from}" }
-    :existing(:span(line)) => Fields {
-      saying: line.saying,
-      from: dial.time_of(line.from),
-      until: dial.time_of(line.until),
-    }
-  }
-}
-
-fn minute_of(entered: TimeOfDay?) -> Minute? {
-  Minute.of((try entered).ms_since_midnight() / 60_000)
-}
-
 pub view LineEditor(subject: Subject, on.close) {
-  var fields = fields_for(subject)
+  var draft = drafts.first_draft(subject)
   live notice = refusals.notice(:dialog)
-  live is_hourly = subject is :new_hourly | :existing(:hourly(_))
-  live title = if @is_hourly { "A phrase for every hour" } else { "A special time" }
+  live title = if subject.is_hourly() { "A phrase for every hour" } else { "A special time" }
 
   fn save() {
-    line = if @is_hourly {
-      lines.read_hourly(@fields.minute, @fields.saying)
-    } else {
-      lines.read_span(minute_of(@fields.from), minute_of(@fields.until), @fields.saying)
-    }
-
-    if subject is :existing(replaced) {
-      // Reading a line mends its apostrophes, which is a change. Trimming it isn't one.
-      is_as_it_was = @fields == fields_for(subject) and line.saying() == @fields.saying.trim()
-      writing.save(if is_as_it_was { replaced } else { line }, replaced)
-    } else {
-      writing.save(line, none)
-    }
-
+    writing.save(drafts.read_revision(subject, @draft))
     on.close()
   }
 
   <dialog.AlertDialog aria-label={@title} on.close={on.close()}>
     <form on.submit={save() catch refusal { @notice.show(refusal) }} on.input={@notice.clear()}>
       <h2>{@title}</h2>
-      if @is_hourly {
+      if subject.is_hourly() {
         <SayingField
-          saying={edit @fields.saying}
+          saying={edit @draft.saying}
           blanks={entries.hourly_blanks}
           minute={dial.shown}
         />
@@ -76,18 +35,18 @@ pub view LineEditor(subject: Subject, on.close) {
             inputmode="numeric"
             autocomplete="off"
             placeholder="0 to 59"
-            value={edit @fields.minute}
+            value={edit @draft.minute}
           />
         </label>
       } else {
         <SayingField
-          saying={edit @fields.saying}
+          saying={edit @draft.saying}
           blanks={entries.span_blanks}
-          minute={minute_of(@fields.from) else dial.shown}
+          minute={minute_of(@draft.from) else dial.shown}
         />
         <div class="times">
-          <label>"From" <input type="time" value={edit @fields.from}/></label>
-          <label>"Until" <input type="time" value={edit @fields.until}/></label>
+          <label>"From" <input type="time" value={edit @draft.from}/></label>
+          <label>"Until" <input type="time" value={edit @draft.until}/></label>
         </div>
       }
       <RefusalAlert class="alert" from={@notice}/>

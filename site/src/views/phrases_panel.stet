@@ -1,6 +1,7 @@
 // The household's phrases.
 import icons { Icon }
 import widgets/menus
+import ../rules/drafts { Subject }
 import ../rules/examples { Example }
 import ../rules/lines { Line }
 import ../rules/wording { Speaker }
@@ -10,7 +11,7 @@ import ../state/refusals
 import ../state/studio
 import ../state/writing
 import ./hour_names { HourNames }
-import ./line_editor { LineEditor, Subject }
+import ./line_editor { LineEditor }
 import ./refusal_alert { RefusalAlert }
 
 pub view PhrasesPanel() {
