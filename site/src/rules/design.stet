@@ -1,9 +1,9 @@
 // Everything that a person chooses about their clock. This is what's saved.
 import codec
 import json { Json }
-import ./entries
 import ./examples { Example }
 import ./keeping { Kept }
+import ./lines
 import ./recipe { Recipe }
 import ./wording { Wording }
 
@@ -92,19 +92,13 @@ pub fn from_code(code: Str) -> Design? {
 }
 
 // This is none for a design with hourly phrases that the page would never have taken, or whose kept
-// face is damaged or can't say its own phrases. Characters that are refused today don't count,
-// since an older design may have them.
+// face is damaged or can't say its own phrases.
 pub fn from_json(text: Str) -> Design? {
   claim if result is some(opened) { opened.can_say_its_phrases() }
   claim if result is some(opened) { opened.recipe.wording.has_distinct_starts() }
 
   found = try json.try_decode<Design>(text)
-  hourly = found.recipe.wording.hourly
-  for at, line in hourly {
-    if hourly[..at].any(earlier => earlier.from == line.from) { return none }
-    if entries.has_stray_bracket(line.saying, entries.hourly_blanks) { return none }
-  }
-
+  if not lines.has_sound_hourly_phrases(found.recipe.wording) { return none }
   if found.kept is some(kept) {
     _ = kept.clock(found.recipe) catch _ { return none }
   }

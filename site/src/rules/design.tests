@@ -1,4 +1,3 @@
-import ./lines
 import ./samples { grown_from }
 import ./spelling
 import ./wording { Hourly, Saying }

@@ -54,8 +54,8 @@ fn is_right_to_left(sign: Char) -> Bool {
 }
 
 // Whether it has a square bracket that isn't part of one of these blanks.
-pub fn has_stray_bracket(saying: Str, blanks: [Blank]) -> Bool {
-  var rest: Text = saying
+pub fn has_stray_bracket(text: Str, blanks: [Blank]) -> Bool {
+  var rest: Text = text
   for blank in blanks { rest = rest.replace(blank.mark, " ") }
 
   rest.has('[') or rest.has(']')
@@ -80,7 +80,7 @@ pub fn read_name(text: Str) -> Name {
     fail Refusal { message: "A name needs at least one letter." }
   }
 
-  if name.has('[') or name.has(']') {
+  if has_stray_bracket(name, []) {
     fail Refusal { message: "A name can't have square brackets." }
   }
 
@@ -94,19 +94,36 @@ pub fn read_names(texts: [Text], hidden: [Name]) -> (List<Name>, Refusal?) {
     if texts.has(name) { result.0.has(name) }
   }
 
+  // The names that stay go in first, so that a new one can't repeat them or push them out.
   var names = hidden.filter(name => texts.has(name))
-  var refusals = List<Refusal>()
-  for at, text in texts {
-    if hidden.any(name => name == text) { continue }
-    names.insert(at - refusals.size, read_new_name(text, names)) catch refusal {
-      refusals.push(refusal)
+  var refused = List<Refused>(), place = 0
+  for text in texts {
+    if not hidden.any(name => name == text) {
+      name = read_new_name(text, names) catch refusal {
+        refused.push(Refused { text, refusal })
+        continue
+      }
+
+      names.insert(place, name)
     }
+
+    place += 1
   }
 
+  refusal = one_to_show(refused) else return (names, none)
+
   // A name that's being corrected is missing from `texts`, and stays if nothing takes its place.
-  if not refusals.is_empty() and names.all(name => hidden.has(name)) { names = hidden }
-  typed = texts.filter(text => not hidden.any(name => name == text)).join(",")
-  (names, refusal_of_signs(typed) else refusals.last())
+  has_new_name = names.any(name => not hidden.has(name))
+  (if has_new_name { names } else { hidden }, refusal)
+}
+
+data Refused { text: Text, refusal: Refusal }
+
+// There's one message for all the names. A sign that the face can't show comes ahead of anything
+// else, as it does within one name, and otherwise the message is about the last.
+fn one_to_show(refused: [Refused]) -> Refusal? {
+  first_with_sign = refused.first_where(name => refusal_of_signs(name.text) is not none)
+  (first_with_sign else refused.last())?.refusal
 }
 
 fn read_new_name(text: Str, others: [Name]) -> Name {

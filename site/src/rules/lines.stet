@@ -55,7 +55,7 @@ pub fn with_line(wording: Wording, revision: Revision) -> Wording {
   var spans = wording.spans.filter(other => replaced != some(:span(other)))
   match revision.line() {
     :hourly(added) => {
-      if hourly.first_where(other => other.from == added.from) is some(rival) {
+      if rival_of(added, hourly) is some(rival) {
         fail Refusal { message: "“{rival.saying}” already starts at that minute." }
       }
 
@@ -78,6 +78,24 @@ pub fn with_line(wording: Wording, revision: Revision) -> Wording {
   }
 
   Wording { ..wording, hourly, spans }
+}
+
+fn rival_of(line: Hourly, others: [Hourly]) -> read Hourly? {
+  others.first_where(other => other.from == line.from)
+}
+
+// A link's hourly phrases weren't typed in, so this holds them to what `read_hourly` asks of their
+// brackets, and `with_line` of their minutes. Characters that are refused today don't count, since
+// an older design may have them.
+pub fn has_sound_hourly_phrases(wording: Wording) -> Bool {
+  claim if result { wording.has_distinct_starts() }
+
+  for at, line in wording.hourly {
+    if entries.has_stray_bracket(line.saying, entries.hourly_blanks) { return false }
+    if rival_of(line, wording.hourly[..at]) is not none { return false }
+  }
+
+  true
 }
 
 // The last hourly phrase stays, since it's what covers the minutes that no span does.
